@@ -1,0 +1,17 @@
+// The only message that robots send.
+
+// A robot's position in the fleet's list of names. That list is sorted, so of two robots, the one
+// with the lower id has the earlier name.
+pub type RobotId = Size
+
+// All that one robot has to say. It holds running totals and not news, so a later heartbeat makes
+// up for any that were lost, and a second copy adds nothing.
+pub data Heartbeat {
+  sequence: Size = 0,       // How many heartbeats its author has sent. This outlasts a restart.
+  accusations: List<Size>,  // How often its author has accused each robot, by id.
+}
+
+// Stands in for the heartbeat of a robot that hasn't been heard yet.
+pub fn blank(fleet_size: Size) -> Heartbeat {
+  Heartbeat { accusations: List.filled(fleet_size, 0) }
+}
