@@ -1,0 +1,28 @@
+test "a heartbeat right at its deadline is on time" {
+  var watch = Watch.new(5s, 0s)
+  expect watch.expire(5s) == 0
+  expect watch.expire(5001ms) == 1
+}
+
+test "each timeout of silence is one missed deadline, however often it's checked" (gaps: List<u8>) {
+  var watch = Watch.new(5s, 0s), seconds = 0, missed = 0
+  for gap in gaps {
+    seconds += gap
+    missed += watch.expire(seconds * 1s)
+    expect missed == List.filled_by(seconds, second => second).count(s => s > 0 and s % 5 == 0)
+  }
+}
+
+test "only a mistake lengthens the timeout" {
+  var watch = Watch.new(5s, 0s)
+  watch.renew(4s, has_restarted: false, step: 2s)
+  expect watch.timeout == 5s and watch.deadline == 9s
+
+  expect watch.expire(20s) == 3
+  watch.renew(20s, has_restarted: false, step: 2s)
+  expect watch.timeout == 7s and watch.deadline == 27s
+
+  expect watch.expire(30s) == 1
+  watch.renew(30s, has_restarted: true, step: 2s)
+  expect watch.timeout == 7s and watch.deadline == 37s
+}
