@@ -7,9 +7,14 @@ pub type RobotId = Size
 // All that one robot has to say. It holds running totals and not news, so a later heartbeat makes
 // up for any that were lost, and a second copy adds nothing.
 pub data Heartbeat {
-  sequence: Size = 0,       // How many heartbeats its author has sent. This outlasts a restart.
+  sequence: Size = 0,  // How many heartbeats its author has sent. This outlasts a restart.
+  restarts: Size = 0,
   accusations: List<Size>,  // How often its author has accused each robot, by id.
 }
+
+// One broadcast: the sender's own heartbeat, and the latest that it has of every other robot, by
+// id. Sending them all each time is how they're relayed to robots with no direct link.
+pub type Packet = List<Frozen<Heartbeat>>
 
 // Stands in for the heartbeat of a robot that hasn't been heard yet.
 pub fn blank(fleet_size: Size) -> Heartbeat {

@@ -1,0 +1,89 @@
+// The rules that each robot follows. A robot knows nothing of the links, and uses no port: its
+// driver passes in the time, and broadcasts what `beat` returns.
+import ./heartbeat { Heartbeat, Packet, RobotId }
+import ./tally { Tally }
+import ./watch { Interval, Watch }
+
+pub data Settings {
+  timeout: Interval,       // How long a robot waits for another's heartbeat at first.
+  timeout_step: Interval,  // How much longer it waits after each mistake.
+}
+
+pub type Robot {
+  pub readonly id: RobotId,
+  pub readonly settings: Settings,
+  pub readonly tally: Tally,
+  pub readonly watches: List<Watch>,  // By id. Its own is never used.
+}
+  claim @id < @watches.size and @tally.heartbeats.size == @watches.size
+
+pub fn Robot.new(id: RobotId, fleet_size: Size, settings: Settings) -> Robot {
+  require id < fleet_size
+
+  Robot {
+    id,
+    settings,
+    tally: Tally.new(fleet_size),
+    watches: List.filled(fleet_size, Watch.new(settings.timeout, 0s)),
+  }
+}
+
+// What this robot has to say for itself. It's saved before it's sent.
+pub fn Robot.own(self) -> read Heartbeat { @tally.heartbeats[@id].value }
+
+pub fn Robot.preferred(self) -> RobotId {
+  claim result < @watches.size
+  claim every other, count in @tally.counts {
+    @tally.counts[result] < count or (@tally.counts[result] == count and result <= other)
+  }
+
+  @tally.least_accused()
+}
+
+// Takes in the heartbeats that are newer than the ones it has.
+pub fn Robot.hear(edit self, packet: [Frozen<Heartbeat>], now: Duration) {
+  require packet.size == @watches.size
+
+  @accuse_the_late(now)
+  for author, heard in packet {
+    if author == @id or heard.sequence <= @tally.heartbeats[author].sequence { continue }
+    has_restarted = heard.restarts > @tally.heartbeats[author].restarts
+    @watches[author].renew(now, has_restarted, @settings.timeout_step)
+    @tally.put(author, heard)
+  }
+}
+
+// Is called once in each heartbeat period, and returns the packet to broadcast.
+pub fn Robot.beat(edit self, now: Duration) -> Packet {
+  @accuse_the_late(now)
+  @publish(Heartbeat { ..@own(), sequence: @own().sequence + 1 })
+  @tally.heartbeats
+}
+
+// Starts again from what it saved, which is its own heartbeat and its timeouts. A robot that
+// restarts accuses itself, so the restart counts against it even if nobody missed a heartbeat.
+pub fn Robot.restart(edit self, now: Duration) {
+  var own = copy @own()
+  own.restarts += 1
+  own.accusations[@id] += 1
+  @tally = Tally.new(@watches.size)
+  @publish(own)
+  for edit watch in @watches { watch = Watch.new(watch.timeout, now) }
+}
+
+// Accusations only leave with a heartbeat, so it's enough to do this before hearing or sending one.
+fn Robot.accuse_the_late(edit self, now: Duration) {
+  for other in 0..@watches.size {
+    if other == @id { continue }
+    missed = @watches[other].expire(now)
+    if missed > 0 { @accuse(other, missed) }
+  }
+}
+
+fn Robot.accuse(edit self, accused: RobotId, times: Size) {
+  var own = copy @own()
+  own.accusations[accused] += times
+  @publish(own)
+}
+
+fn Robot.publish(edit self, take own: Heartbeat) { @tally.put(@id, Frozen.of(own)) }

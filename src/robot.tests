@@ -1,0 +1,80 @@
+const settings = Settings { timeout: 5s, timeout_step: 2s }
+
+fn fleet_of(size: Size) -> List<Robot> { List.filled_by(size, id => Robot.new(id, size, settings)) }
+
+// One robot broadcasts, and these others hear it at once.
+fn send(edit robots: List<Robot>, from: RobotId, to: [RobotId], now: Duration) {
+  packet = robots[from].beat(now)
+  for receiver in to { robots[receiver].hear(packet, now) }
+}
+
+test "a relayed heartbeat meets a deadline, and a silent robot is accused" {
+  var robots = fleet_of(4)
+  send(edit robots, 0, [1], 3s)
+  send(edit robots, 1, [2], 4s)
+  send(edit robots, 2, [], 6s)
+  expect robots[2].tally.counts == [0, 0, 0, 1]
+}
+
+test "an old heartbeat that's relayed again doesn't meet a deadline" {
+  var robots = fleet_of(3)
+  send(edit robots, 0, [1], 1s)
+  for second in 2..=8 { send(edit robots, 1, [2], second * 1s) }
+  expect robots[2].own().accusations == [1, 0, 0]
+}
+
+test "an accusation that arrives by three routes counts once" {
+  var robots = fleet_of(5)
+  send(edit robots, 1, [2, 3, 4], 6s)
+  send(edit robots, 2, [4], 6s)
+  send(edit robots, 3, [4], 6s)
+
+  // Robots 1 to 4 have each accused robot 0 once.
+  expect robots[4].tally.counts[0] == 4
+  expect robots[4].preferred() == 1
+}
+
+test "a packet that was overtaken takes no accusation back" {
+  var robots = fleet_of(3)
+  early = robots[1].beat(1s)
+  send(edit robots, 1, [2], 11s)
+  robots[2].hear(early, 11s)
+  expect robots[2].tally.heartbeats[1].accusations == [2, 0, 2]
+}
+
+test "a slow robot is accused until the timeout has grown to fit it" {
+  var robots = fleet_of(2)
+  for round in 1..=10 { send(edit robots, 0, [1], round * 8s) }
+  expect robots[1].own().accusations[0] == 2
+  expect robots[1].watches[0].timeout == 9s
+}
+
+test "a restart counts against a robot, even if it missed no deadline" {
+  var robots = fleet_of(2)
+  send(edit robots, 0, [1], 1s)
+  robots[0].restart(2s)
+  send(edit robots, 0, [1], 3s)
+  expect robots[1].tally.counts == [1, 0]
+  expect robots[0].preferred() == 1 and robots[1].preferred() == 1
+}
+
+test "accusing a robot that really was down is no mistake" {
+  var robots = fleet_of(2)
+  send(edit robots, 0, [1], 1s)
+  robots[0].restart(8s)
+  send(edit robots, 0, [1], 9s)
+  expect robots[1].tally.counts[0] == 2
+  expect robots[1].watches[0].timeout == 5s
+}
+
+test "a restart keeps a robot's own accusations, and it learns the others' again" {
+  var robots = fleet_of(3)
+  send(edit robots, 1, [2], 6s)
+  expect robots[2].tally.counts[0] == 2
+
+  robots[2].restart(7s)
+  expect robots[2].tally.counts[0] == 1
+
+  send(edit robots, 1, [2], 8s)
+  expect robots[2].tally.counts[0] == 2
+}
