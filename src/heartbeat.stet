@@ -4,12 +4,21 @@
 // with the lower id has the earlier name.
 pub type RobotId = Size
 
+// One robot's bid to lead in one numbered term. A vote names one, and so does a plan.
+pub data Candidacy { term: Size, candidate: RobotId }
+
+// Terms are numbered from 1, so any term is later than none.
+pub fn term_of(candidacy: Candidacy?) -> Size { candidacy?.term else 0 }
+
 // All that one robot has to say. It holds running totals and not news, so a later heartbeat makes
 // up for any that were lost, and a second copy adds nothing.
 pub data Heartbeat {
   sequence: Size = 0,  // How many heartbeats its author has sent. This outlasts a restart.
   restarts: Size = 0,
   accusations: List<Size>,  // How often its author has accused each robot, by id.
+  vote: Candidacy? = none,  // Its author's latest vote. A robot stands by voting for itself.
+  // The plan that its author follows, which is the newest it has heard of.
+  plan: Candidacy? = none,
 }
 
 // One broadcast: the sender's own heartbeat, and the latest that it has of every other robot, by

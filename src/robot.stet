@@ -1,6 +1,7 @@
 // The rules that each robot follows. A robot knows nothing of the links, and uses no port: its
 // driver passes in the time, and broadcasts what `beat` returns.
-import ./heartbeat { Heartbeat, Packet, RobotId }
+import ./election
+import ./heartbeat { Heartbeat, Packet, RobotId, term_of }
 import ./tally { Tally }
 import ./watch { Interval, Watch }
 
@@ -40,7 +41,12 @@ pub fn Robot.preferred(self) -> RobotId {
   @tally.least_accused()
 }
 
-// Takes in the heartbeats that are newer than the ones it has.
+// How many robots it's hearing on time, directly or not, counting itself.
+pub fn Robot.robots_heard(self) -> Int { 1 + @watches.count(watch => watch.state is :on_time) }
+
+pub fn Robot.hears_majority(self) -> Bool { election.is_majority(@robots_heard(), @watches.size) }
+
+// Takes in the heartbeats that are newer than the ones it has, and follows the newest plan.
 pub fn Robot.hear(edit self, packet: [Frozen<Heartbeat>], now: Duration) {
   require packet.size == @watches.size
 
@@ -50,13 +56,25 @@ pub fn Robot.hear(edit self, packet: [Frozen<Heartbeat>], now: Duration) {
     has_restarted = heard.restarts > @tally.heartbeats[author].restarts
     @watches[author].renew(now, has_restarted, @settings.timeout_step)
     @tally.put(author, heard)
+    if term_of(heard.plan) > term_of(@own().plan) {
+      @publish(Heartbeat { ..@own(), plan: heard.plan })
+    }
   }
 }
 
 // Is called once in each heartbeat period, and returns the packet to broadcast.
 pub fn Robot.beat(edit self, now: Duration) -> Packet {
   @accuse_the_late(now)
-  @publish(Heartbeat { ..@own(), sequence: @own().sequence + 1 })
+
+  var own = copy @own()
+  own.sequence += 1
+  match election.next_move(@id, @preferred(), @hears_majority(), @tally.heartbeats) {
+    :wait => {}
+    :vote(candidacy) => own.vote = candidacy
+    :issue_plan(candidacy) => own.plan = candidacy
+  }
+
+  @publish(own)
   @tally.heartbeats
 }
 

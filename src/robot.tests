@@ -78,3 +78,21 @@ test "a restart keeps a robot's own accusations, and it learns the others' again
   send(edit robots, 1, [2], 8s)
   expect robots[2].tally.counts[0] == 2
 }
+
+test "three robots in a one-way ring elect the first, and follow its plan" {
+  var robots = fleet_of(3)
+  for second in 1..=3 {
+    for id in 0..3 { send(edit robots, id, [(id + 1) % 3], second * 1s) }
+  }
+
+  expect robots.all(each => each.own().plan == heartbeat.Candidacy { term: 1, candidate: 0 })
+}
+
+test "a restart keeps a robot's vote" {
+  var robots = fleet_of(3)
+  send(edit robots, 2, [0], 1s)
+  send(edit robots, 0, [2], 2s)
+  send(edit robots, 2, [], 3s)
+  robots[2].restart(4s)
+  expect robots[2].own().vote == heartbeat.Candidacy { term: 1, candidate: 0 }
+}

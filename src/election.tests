@@ -1,0 +1,43 @@
+fn bid(term: Size, candidate: RobotId) -> Candidacy { Candidacy { term, candidate } }
+
+// The heartbeats of robots that have cast these votes, and all follow one plan.
+fn voted(votes: [Candidacy?], plan: Candidacy? = none) -> List<Frozen<Heartbeat>> {
+  votes.map(vote => Frozen.of(Heartbeat { ..heartbeat.blank(votes.size), vote, plan }))
+}
+
+test "a robot that prefers itself stands above every term it knows, if it hears a majority" {
+  expect next_move(0, 0, true, voted([none, none, none])) == :vote(bid(1, 0))
+  expect next_move(0, 0, true, voted([bid(2, 1), bid(7, 2), none])) == :vote(bid(8, 0))
+  expect next_move(0, 0, true, voted([bid(2, 0), none, none], bid(4, 1))) == :vote(bid(5, 0))
+  expect next_move(0, 0, false, voted([none, none, none])) == :wait
+}
+
+test "a robot votes once in a term, for the one it prefers, if that one is standing" {
+  expect next_move(2, 0, true, voted([bid(1, 0), bid(2, 1), none])) == :vote(bid(1, 0))
+  expect next_move(2, 0, true, voted([bid(1, 0), bid(1, 1), bid(1, 1)])) == :wait
+  expect next_move(2, 0, true, voted([bid(1, 1), bid(1, 1), none])) == :wait
+}
+
+test "half of the votes aren't enough" {
+  mine = bid(1, 0)
+  expect next_move(0, 0, true, voted([mine, mine, none, none])) == :wait
+  expect next_move(0, 0, true, voted([mine, mine, mine, none])) == :issue_plan(mine)
+}
+
+test "votes from an earlier term don't count" {
+  expect next_move(0, 0, true, voted([bid(2, 0), bid(1, 0), bid(1, 0)])) == :wait
+}
+
+test "a split vote is settled in a new term" {
+  expect next_move(0, 0, true, voted([bid(1, 0), bid(1, 1), bid(1, 1)])) == :vote(bid(2, 0))
+}
+
+test "a leader doesn't stand again because of a bid that hasn't won" {
+  mine = bid(1, 0)
+  expect next_move(0, 0, true, voted([mine, mine, bid(9, 2)], plan: mine)) == :wait
+}
+
+test "a robot that no longer prefers itself doesn't use its majority" {
+  mine = bid(1, 0)
+  expect next_move(0, 1, true, voted([mine, mine, mine])) == :wait
+}
