@@ -21,6 +21,9 @@ pub type Robot {
 pub fn Robot.new(id: RobotId, fleet_size: Size, settings: Settings) -> Robot {
   require id < fleet_size
 
+  claim result.id == id and result.watches.size == fleet_size
+  claim every each in result.tally.heartbeats { each.value == heartbeat.blank(fleet_size) }
+
   Robot {
     id,
     settings,
@@ -50,8 +53,30 @@ pub fn Robot.hears_majority(self) -> Bool { election.is_majority(@robots_heard()
 pub fn Robot.hear(edit self, packet: [Frozen<Heartbeat>], now: Duration) {
   require packet.size == @watches.size
 
+  claim @id == old @id and @watches.size == old @watches.size
+
+  // It ends up with the newer of each robot's two heartbeats, so hearing one twice changes nothing.
+  claim every author, heard in packet {
+    author == @id or @tally.heartbeats[author] == newer((old @tally).heartbeats[author], heard)
+  }
+
+  claim accused_the_late(old self, @own(), now)
+  claim @own().vote == old @own().vote
+  claim @own().plan == old @own().plan or any heard in packet { @own().plan == heard.plan }
+
   @accuse_the_late(now)
+  spec start = self
   for author, heard in packet {
+    invariant @id == start.id and @watches.size == start.watches.size
+    invariant every other, held in start.tally.heartbeats {
+      other == @id
+        or @tally.heartbeats[other]
+          == if other < author { newer(held, packet[other]) } else { held }
+    }
+
+    invariant @own().vote == start.own().vote and @own().accusations == start.own().accusations
+    invariant @own().plan == start.own().plan or any each in packet { @own().plan == each.plan }
+
     if author == @id or heard.sequence <= @tally.heartbeats[author].sequence { continue }
     has_restarted = heard.restarts > @tally.heartbeats[author].restarts
     @watches[author].renew(now, has_restarted, @settings.timeout_step)
@@ -64,6 +89,16 @@ pub fn Robot.hear(edit self, packet: [Frozen<Heartbeat>], now: Duration) {
 
 // Is called once in each heartbeat period, and returns the packet to broadcast.
 pub fn Robot.beat(edit self, now: Duration) -> Packet {
+  claim @id == old @id and @watches.size == old @watches.size
+  claim result == @tally.heartbeats
+  claim knows_the_same_of_others(old self, self)
+  claim accused_the_late(old self, @own(), now)
+  claim @own().vote == old @own().vote or term_of(@own().vote) > term_of(old @own().vote)
+  claim @own().plan == old @own().plan
+    or (@own().plan is some(plan)
+      and plan.candidate == @id
+      and 2 * (old @tally).heartbeats.count(each => each.vote == plan) > @watches.size)
+
   @accuse_the_late(now)
 
   var own = copy @own()
@@ -81,6 +116,14 @@ pub fn Robot.beat(edit self, now: Duration) -> Packet {
 // Starts again from what it saved, which is its own heartbeat and its timeouts. A robot that
 // restarts accuses itself, so the restart counts against it even if nobody missed a heartbeat.
 pub fn Robot.restart(edit self, now: Duration) {
+  claim @id == old @id and @watches.size == old @watches.size
+  claim @own().vote == old @own().vote and @own().plan == old @own().plan
+  claim @own().accusations
+    == (old @own().accusations).with_item_at(@id, old @own().accusations[@id] + 1)
+  claim every author, each in @tally.heartbeats {
+    author == @id or each.value == heartbeat.blank(@watches.size)
+  }
+
   var own = copy @own()
   own.restarts += 1
   own.accusations[@id] += 1
@@ -91,7 +134,25 @@ pub fn Robot.restart(edit self, now: Duration) {
 
 // Accusations only leave with a heartbeat, so it's enough to do this before hearing or sending one.
 fn Robot.accuse_the_late(edit self, now: Duration) {
+  claim @id == old @id and @watches.size == old @watches.size
+  claim knows_the_same_of_others(old self, self)
+  claim accused_the_late(old self, @own(), now)
+  claim @own().vote == old @own().vote and @own().plan == old @own().plan
+
+  spec start = self
   for other in 0..@watches.size {
+    invariant @id == start.id and @watches.size == start.watches.size
+    invariant knows_the_same_of_others(start, self)
+    invariant @own().vote == start.own().vote and @own().plan == start.own().plan
+    invariant every each in other..@watches.size { @watches[each] == start.watches[each] }
+    invariant every each, count in start.own().accusations {
+      if each < other and each != @id and now > start.watches[each].deadline {
+        @own().accusations[each] > count
+      } else {
+        @own().accusations[each] == count
+      }
+    }
+
     if other == @id { continue }
     missed = @watches[other].expire(now)
     if missed > 0 { @accuse(other, missed) }
@@ -105,3 +166,24 @@ fn Robot.accuse(edit self, accused: RobotId, times: Size) {
 }
 
 fn Robot.publish(edit self, take own: Heartbeat) { @tally.put(@id, Frozen.of(own)) }
+
+pub spec fn newer(held: Frozen<Heartbeat>, heard: Frozen<Heartbeat>) -> Frozen<Heartbeat> {
+  if heard.sequence > held.sequence { heard } else { held }
+}
+
+pub spec fn knows_the_same_of_others(before: Robot, after: Robot) -> Bool {
+  every author, held in before.tally.heartbeats {
+    author == before.id or after.tally.heartbeats.get(author) == held
+  }
+}
+
+// The robot has accused each other robot whose deadline had passed, and no others.
+pub spec fn accused_the_late(before: Robot, own: Heartbeat, now: Duration) -> Bool {
+  own.accusations.size == before.watches.size and every accused, count in before.own().accusations {
+    if accused != before.id and now > before.watches[accused].deadline {
+      own.accusations[accused] > count
+    } else {
+      own.accusations[accused] == count
+    }
+  }
+}
