@@ -1,0 +1,144 @@
+// All of the robots, and the packets that are in the water between them. The claims here hold
+// however a driver calls it, so they hold on any network: it may deliver a packet to any robot at
+// any time, any number of times or never, and restart any robot.
+part proofs/fleet
+
+import ./heartbeat { Candidacy, Heartbeat, Packet, RobotId }
+import ./robot { Robot, Settings }
+import ./tally
+
+pub type PacketId = Size
+
+pub type Fleet {
+  pub readonly robots: List<Robot>,
+  pub readonly wins: List<Candidacy> = [],  // Every plan that has been issued, in order.
+  packets: Map<PacketId, Packet> = Map(),
+  next_packet: PacketId = 0,
+  // Every vote that each robot has ever cast, by id.
+  votes_cast: ProofOnly<List<List<Candidacy>>>,
+}
+  claim @votes_cast.size == @robots.size
+  claim every id, robot in @robots { robot.id == id and robot.watches.size == @robots.size }
+  // No robot votes for two candidates in one term, even across a restart.
+  claim every id, votes in @votes_cast { is_one_per_term(votes, @robots[id].own().vote) }
+  // Each plan had the votes of a majority.
+  claim every win in @wins { has_majority(@votes_cast, win) }
+  // Whatever a robot knows or a packet carries, its author really said.
+  claim every robot in @robots {
+    is_genuine(robot.tally.heartbeats, @robots, @votes_cast, @wins)
+  }
+  claim every _, packet in @packets { is_genuine(packet, @robots, @votes_cast, @wins) }
+
+spec fn is_one_per_term(votes: [Candidacy], latest: Candidacy?) -> Bool {
+  every vote in votes {
+    vote.term <= heartbeat.term_of(latest)
+      and every other in votes { other.term != vote.term or other == vote }
+  }
+}
+
+spec fn has_majority(votes_cast: [List<Candidacy>], bid: Candidacy) -> Bool {
+  2 * votes_cast.count(votes => votes.has(bid)) > votes_cast.size
+}
+
+spec fn is_genuine(
+  heartbeats: [Frozen<Heartbeat>],
+  robots: [Robot],
+  votes_cast: [List<Candidacy>],
+  wins: [Candidacy],
+) -> Bool {
+  heartbeats.size == robots.size
+    and votes_cast.size == robots.size
+    and every author, each in heartbeats {
+      is_backed(each.value, robots[author].own(), votes_cast[author], wins)
+    }
+}
+
+// The vote was cast, the plan was won, and the accusations have been made.
+spec fn is_backed(said: Heartbeat, own: Heartbeat, votes: [Candidacy], wins: [Candidacy]) -> Bool {
+  (if said.vote is some(vote) { votes.has(vote) })
+    and (if said.plan is some(plan) { wins.has(plan) })
+    and said.accusations.size == own.accusations.size
+    and every accused, count in said.accusations { count <= own.accusations[accused] }
+}
+
+pub fn Fleet.new(size: Size, settings: Settings) -> Fleet {
+  claim result.robots.size == size
+
+  Fleet {
+    robots: List.filled_by(size, id => Robot.new(id, size, settings)),
+    votes_cast: proof_only(range_list(0, size).map(_ => [])),
+  }
+}
+
+// Has a robot broadcast. Its packet can be delivered until it's discarded.
+pub fn Fleet.beat(edit self, id: RobotId, now: Duration) -> PacketId {
+  require id < @robots.size
+
+  spec before = self
+  followed = @robots[id].own().plan
+  packet = @robots[id].beat(now)
+  own = @robots[id].own()
+  if own.vote is some(vote) {
+    @votes_cast = proof_only(@votes_cast.with_item_at(id, @votes_cast[id] + [vote]))
+  }
+
+  if own.plan is some(plan) and own.plan != followed {
+    proof known_votes_were_cast(before.robots[id].tally.heartbeats, before.votes_cast, plan)
+    @wins.push(plan)
+  }
+
+  prove every win in @wins { has_majority(@votes_cast, win) } by {
+    majority_lasts(before.votes_cast, @votes_cast, win)
+  }
+
+  @packets[@next_packet] = packet
+  @next_packet += 1
+  @next_packet - 1
+}
+
+pub fn Fleet.deliver(edit self, packet: PacketId, receiver: RobotId, now: Duration) {
+  require receiver < @robots.size, @packets.has(packet)
+
+  @robots[receiver].hear(@packets[packet], now)
+}
+
+pub fn Fleet.discard(edit self, packet: PacketId) { _ = @packets.swap_remove(packet) }
+
+pub fn Fleet.restart(edit self, id: RobotId, now: Duration) {
+  require id < @robots.size
+
+  @robots[id].restart(now)
+}
+
+// How many accusations have really been made against a robot, whoever has heard of them.
+pub fn Fleet.accusations_against(self, accused: RobotId) -> Int {
+  require accused < @robots.size
+
+  @robots.sum(accuser => accuser.own().accusations[accused])
+}
+
+pub proof fn one_winner_in_a_term(fleet: Fleet, first: Candidacy, second: Candidacy) {
+  require fleet.wins.has(first), fleet.wins.has(second), first.term == second.term
+
+  claim first.candidate == second.candidate
+
+  counts_overlap(fleet.votes_cast, votes => votes.has(first), votes => votes.has(second))
+}
+
+pub proof fn plans_have_a_majority(fleet: Fleet, id: RobotId) {
+  require id < fleet.robots.size
+
+  claim if fleet.robots[id].own().plan is some(plan) {
+    fleet.wins.has(plan) and has_majority(fleet.votes_cast, plan)
+  }
+}
+
+// No robot's count of another is above the number of accusations that were really made.
+pub proof fn counts_are_never_inflated(fleet: Fleet, id: RobotId, accused: RobotId) {
+  require id < fleet.robots.size, accused < fleet.robots.size
+
+  claim fleet.robots[id].tally.counts[accused]
+    <= fleet.robots.sum(accuser => accuser.own().accusations.get(accused) else 0)
+
+  known_accusations_were_made(fleet.robots[id].tally.heartbeats, fleet.robots, accused)
+}

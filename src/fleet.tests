@@ -1,0 +1,78 @@
+import random
+
+// The model gives each accusation an identity, and has robots pass around sets of them.
+data Accusation { accuser: RobotId, accused: RobotId, serial: Int }
+
+type Model {
+  known: List<Set<Accusation>>,  // By robot.
+  packets: List<(PacketId, Set<Accusation>)> = [],
+  votes: Map<(RobotId, Size), RobotId> = Map(),  // The candidate, by voter and term.
+}
+
+// Notes the accusations and the vote that a robot has just made.
+fn Model.observe(edit self, actor: Robot) {
+  for accused, count in actor.own().accusations {
+    for serial in 0..count {
+      @known[actor.id].add(Accusation { accuser: actor.id, accused, serial })
+    }
+  }
+
+  if actor.own().vote is some(vote) {
+    expect @votes.get_or_insert((actor.id, vote.term), vote.candidate) == vote.candidate
+  }
+}
+
+fn Model.check(self, fleet: Fleet, actor: Robot) {
+  size = fleet.robots.size
+  counts = List.filled_by(size, id => @known[actor.id].count(each => each.accused == id))
+  expect actor.tally.counts == counts
+  expect actor.preferred() == List.filled_by(size, id => (counts[id], id)).sorted()[0].1
+
+  if actor.own().plan is some(plan) {
+    voters = @votes.count((key, candidate) => key.1 == plan.term and candidate == plan.candidate)
+    expect 2 * voters > size
+  }
+
+  expect Set.of(fleet.wins.map(win => win.term)).size == fleet.wins.size
+}
+
+// Lets the robots act in a random order, while packets are lost, repeated and delivered late.
+// Returns the number of terms that were won.
+fn run_against_model(seed: Int, size: Size) -> Int {
+  var rng = random.new(seed), now = 0s
+  var fleet = Fleet.new(size, Settings { timeout: 2s, timeout_step: 100ms })
+  var model = Model { known: List.filled(size, Set<Accusation>()) }
+  for _ in 0..2000 {
+    now += rng.below(100) * 1ms
+    id = rng.below(size)
+    roll = rng.below(100)
+    if roll < 2 {
+      fleet.restart(id, now)
+      model.known[id].clear()
+    } else if roll < 40 or model.packets.is_empty() {
+      packet = fleet.beat(id, now)
+      model.observe(fleet.robots[id])
+      model.packets.push((packet, model.known[id]))
+    } else {
+      age = rng.below(if roll < 50 { model.packets.size } else { min(model.packets.size, 4) })
+      (packet, carried) = model.packets[model.packets.size - 1 - age]
+      fleet.deliver(packet, id, now)
+      model.known[id].add_all(carried)
+    }
+
+    model.observe(fleet.robots[id])
+    model.check(fleet, fleet.robots[id])
+  }
+
+  fleet.wins.size
+}
+
+type SmallFleet = Size where 1 <= it <= 6
+
+test "on a hostile network, counts and votes match the model" (seed: Int, size: SmallFleet) {
+  _ = run_against_model(seed, size)
+}
+
+test "those runs have many elections in them" {
+  expect List.filled_by(10, seed => run_against_model(seed, 4)).sum() >= 20
+}
