@@ -1,0 +1,73 @@
+test "names are sorted, and the timeouts follow the heartbeat unless they're given" {
+  expect parse("robots cy ada bo\nheartbeat 5s") == Scenario {
+    names: ["ada", "bo", "cy"],
+    duration: 10m,
+    heartbeat: 5s,
+    settings: Settings { timeout: 20s, timeout_step: 5s },
+    seed: 1,
+    events: [],
+  }
+
+  given = parse("# A comment\r\n\r\nseed -7 # another\ntimeout 1.5s\ntimeout-step 1m\nrobots a")
+  expect given.seed == -7 and given.settings == Settings { timeout: 1500ms, timeout_step: 1m }
+}
+
+test "events are in order of time, and then of their lines" {
+  events = parse("""
+    robots a b c
+    at 1m restart b
+    at 1m crash b
+    at 30s cut a <-> c
+    link * -> b echo 50% delay 1s..2.5s loss 25%
+    """).events
+  quality = Quality { min_delay: 1s, max_delay: 2500ms, loss: 0.25, echo: 0.5 }
+  expect events == [
+    Event { at: 0s, change: :link([Route { from: 0, to: 1 }, Route { from: 2, to: 1 }], quality) },
+    Event { at: 30s, change: :cut([Route { from: 0, to: 2 }, Route { from: 2, to: 0 }]) },
+    Event { at: 1m, change: :restart(1) },
+    Event { at: 1m, change: :crash(1) },
+  ]
+}
+
+fn complaint(text: Str) -> Text {
+  _ = parse(text) catch e { return "{e.line else 0}: {e.message}" }
+  "accepted"
+}
+
+test "mistakes in the list of robots" {
+  expect complaint("") == "0: there's no `robots` line"
+  expect complaint("robots") == "1: `robots` needs at least one name"
+  expect complaint("robots a b a") == "1: two robots are named `a`"
+  expect complaint("robots a\nrobots b") == "2: `robots` is given twice"
+  expect complaint("robots {each("*", "Ada", "9", "a<b")}").contains("isn't a name")
+  expect complaint("crash a\nrobots a") == "1: the `robots` line has to come before this one"
+}
+
+test "mistakes in other lines" {
+  for (line, message) in [
+    ("speed 3", "no line begins with `speed`"),
+    ("duration", "`duration` takes one value"),
+    ("heartbeat 0s", "this time has to be more than zero"),
+    ("timeout 5us", "expected whole milliseconds"),
+    ("at -1s crash a", "expected whole milliseconds"),
+    ("at 1s", "expected `link A -> B`"),
+    ("seed x", "expected a whole number, not `x`"),
+    ("crash c", "no robot is named `c`"),
+    ("link a => b", "expected -> or <->, not `=>`"),
+    ("link a -> a", "a link needs two different robots"),
+    ("link a -> b loss", "expected `delay TIME`, `loss N%` or `echo N%`, not `loss`"),
+    ("link a -> b loss 101%", "expected 0% to 100%, not `101%`"),
+    ("link a -> b loss nan%", "expected 0% to 100%, not `nan%`"),
+    ("link a -> b echo 0.5", "expected 0% to 100%, not `0.5`"),
+    ("link a -> b loss 1% loss 2%", "`loss` is given twice"),
+    ("link a -> b delay 2s..1s", "`2s..1s` ends before it begins"),
+  ] {
+    expect complaint("robots a b\n{line}").starts_with("2: {message}")
+  }
+}
+
+test "a damaged scenario is read or refused, without a panic" (position: u16, byte: u8) {
+  var text = concat(["robots a b\nseed 3\nat 1m link a <-> * delay 1s..2s loss 5%\ncrash b"])
+  text[Int(position) % text.size] = byte
+  _ = complaint(text.utf8_lossy())
+}
