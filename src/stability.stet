@@ -1,0 +1,44 @@
+// What counts as stable leadership. This is an observer's view, which no one robot has.
+import ./election
+import ./heartbeat { Candidacy, RobotId }
+
+// Where a running robot stands. A robot that's down has no stance.
+pub data Stance { preferred: RobotId, plan: Candidacy? }
+
+// The plan's leader, and a majority of the fleet, are running, prefer that leader and follow it.
+pub spec fn is_stable(stances: [Stance?], plan: Candidacy) -> Bool {
+  behind = Stance { preferred: plan.candidate, plan }
+  plan.candidate < stances.size
+    and stances[plan.candidate] == behind
+    and 2 * stances.count(stance => stance == behind) > stances.size
+}
+
+pub fn stable_plan(stances: [Stance?]) -> Candidacy? {
+  claim if result is some(plan) { is_stable(stances, plan) }
+  claim if result is none {
+    every plan: Candidacy { not is_stable(stances, plan) }
+  }
+
+  for id, stance in stances {
+    invariant every plan: Candidacy { plan.candidate >= id or not is_stable(stances, plan) }
+
+    own = stance else continue
+    plan = own.plan else continue
+    if own.preferred != id or plan.candidate != id { continue }
+    if election.is_majority(stances.count(other => other == own), stances.size) { return plan }
+  }
+
+  none
+}
+
+pub proof fn one_stable_plan_at_a_time(stances: [Stance?], first: Candidacy, second: Candidacy) {
+  require is_stable(stances, first), is_stable(stances, second)
+
+  claim first == second
+
+  counts_overlap(
+    stances,
+    stance => stance == Stance { preferred: first.candidate, plan: first },
+    stance => stance == Stance { preferred: second.candidate, plan: second },
+  )
+}
