@@ -1,0 +1,114 @@
+// Runs a scenario in simulated time. The same scenario and seed always give the same run.
+import random
+import ./fleet { Fleet, PacketId }
+import ./heartbeat { RobotId }
+import ./history { History }
+import ./network { Network }
+import ./scenario { Change, Scenario }
+
+pub data Outcome { fleet: Fleet, history: History }
+
+type Action =
+  | change(event: Size)
+  | beat(RobotId)
+  | arrive(packet: PacketId, receiver: RobotId)
+  | discard(PacketId)
+
+// Steps that are due at the same time happen in the order that they were scheduled.
+data Step { at: Duration, order: Size, action: Action }
+
+fn is_earlier(a: Step, b: Step) -> Bool { (a.at, a.order) < (b.at, b.order) }
+
+type Simulation {
+  fleet: Fleet,
+  network: Network,
+  history: History,
+  is_running: List<Bool>,
+  steps: Heap<Step> = Heap(),
+  scheduled: Size = 0,
+}
+
+pub fn run(scenario: Scenario) -> Outcome {
+  var simulation = Simulation.new(scenario)
+  while simulation.steps.pop(is_earlier) is some(step) and step.at < scenario.duration {
+    simulation.history.sample(simulation.fleet, step.at)
+    simulation.perform(scenario, step.action, step.at)
+  }
+
+  simulation.history.sample(simulation.fleet, scenario.duration)
+  Outcome { fleet: simulation.fleet, history: simulation.history }
+}
+
+fn Simulation.new(scenario: Scenario) -> Simulation {
+  size = scenario.names.size
+  var simulation = Simulation {
+    fleet: Fleet.new(size, scenario.settings),
+    network: Network.new(size, scenario.seed),
+    history: History.new(size, scenario.duration),
+    is_running: List.filled(size, true),
+  }
+
+  for index, event in scenario.events { simulation.schedule(event.at, :change(index)) }
+
+  // The robots' clocks aren't in step, so each has its own moment in the heartbeat period.
+  var rng = random.new(scenario.seed)
+  for id in 0..size {
+    simulation.schedule(rng.below(scenario.heartbeat.ms()) * 1ms, :beat(id))
+    simulation.observe(id, 0s)
+  }
+
+  simulation
+}
+
+fn Simulation.perform(edit self, scenario: Scenario, action: Action, now: Duration) {
+  match action {
+    :change(event) => @apply(scenario.events[event].change, now)
+    :beat(id) => {
+      if @is_running[id] { @broadcast(id, now) }
+      @schedule(now + scenario.heartbeat, :beat(id))
+    }
+    :arrive(packet, receiver) => if @is_running[receiver] {
+      @fleet.deliver(packet, receiver, now)
+      @observe(receiver, now)
+    }
+    :discard(packet) => @fleet.discard(packet)
+  }
+}
+
+fn Simulation.apply(edit self, change: Change, now: Duration) {
+  match change {
+    :link(routes, quality) => for route in routes { @network.set(route, quality) }
+    :cut(routes) => for route in routes { @network.set(route, none) }
+    :crash(id) => {
+      @is_running[id] = false
+      @observe(id, now)
+    }
+    :restart(id) => {
+      @is_running[id] = true
+      @fleet.restart(id, now)
+      @observe(id, now)
+    }
+  }
+}
+
+fn Simulation.broadcast(edit self, sender: RobotId, now: Duration) {
+  packet = @fleet.beat(sender, now)
+  @observe(sender, now)
+
+  var longest_delay = 0s
+  for arrival in @network.broadcast(sender) {
+    @schedule(now + arrival.delay, :arrive(packet, arrival.receiver))
+    longest_delay = max(longest_delay, arrival.delay)
+  }
+
+  @schedule(now + longest_delay, :discard(packet))
+}
+
+fn Simulation.schedule(edit self, at: Duration, action: Action) {
+  @steps.push(Step { at, order: @scheduled, action }, is_earlier)
+  @scheduled += 1
+}
+
+fn Simulation.observe(edit self, id: RobotId, now: Duration) {
+  @history.observe(@fleet, id, @is_running[id], now)
+}

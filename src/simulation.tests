@@ -1,0 +1,100 @@
+import ./parser
+import ./timeline
+
+fn simulate_text(text: Str) -> Outcome { run(parser.parse(text)) }
+
+// The leader of each stable period, in order.
+fn Outcome.leaders(self) -> List<RobotId> {
+  @history.stable_periods().map(period => period.value.candidate)
+}
+
+fn Outcome.final_leader(self) -> RobotId? { @history.leadership.spans.last()?.value?.candidate }
+
+fn Outcome.final_preferences(self) -> List<RobotId?> {
+  @history.stances.map(stance => stance?.preferred)
+}
+
+test "on good links the first name leads, and nobody is accused" (seed: Int) {
+  outcome = simulate_text("robots c b a\nlink * -> * echo 50%\nduration 1m\nseed {seed}")
+  expect outcome.leaders() == [0]
+  expect outcome.history.stable_periods()[0].from < 10s
+  expect outcome.history.samples.size == 360 and outcome.history.samples[359] == [0, 0, 0]
+}
+
+test "a lone robot is its own majority" { expect simulate_text("robots a").leaders() == [0] }
+
+test "robots with no links elect nobody" {
+  expect simulate_text("robots a b").fleet.wins.is_empty()
+}
+
+test "a ring of one-way links elects a leader" (seed: Int) {
+  outcome = simulate_text("""
+    robots a b c d
+    link a -> b
+    link b -> c
+    link c -> d
+    link d -> a
+    duration 2m
+    seed {seed}
+    """)
+  expect outcome.final_leader() is some(leader)
+    and outcome.final_preferences().all(id => id == leader)
+}
+
+test "the robot that's heard most dependably ends up leading" (seed: Int) {
+  outcome = simulate_text("robots a b c\nlink * -> * loss 85%\nlink c -> *\nseed {seed}")
+  expect outcome.final_leader() == 2
+}
+
+test "a crashed leader is replaced at once, and doesn't take over when it's back" (seed: Int) {
+  outcome = simulate_text("robots a b c\nlink * -> *\nat 1m crash a\nat 2m restart a\nseed {seed}")
+  expect outcome.leaders() == [0, 1]
+
+  periods = outcome.history.stable_periods()
+  expect periods[0].to == 1m and periods[1].from < 80s
+  expect outcome.history.preferences[0].spans[1] == timeline.Span { from: 1m, to: 2m, value: none }
+  expect outcome.final_preferences() == [1, 1, 1]
+}
+
+test "a robot that keeps restarting loses the lead, though it misses no deadline" {
+  outcome = simulate_text("robots a b c\nlink * -> *\nat 1m restart a\nat 2m restart a")
+  expect outcome.leaders() == [0, 1]
+  expect outcome.history.samples.last() == [2, 0, 0]
+}
+
+test "only the larger side of a split elects a leader" (seed: Int) {
+  outcome = simulate_text("""
+    robots a b c d e
+    link * -> *
+    at 1m cut * -> *
+    at 1m link a <-> b
+    at 1m link c <-> d
+    at 1m link d <-> e
+    at 3m link * -> *
+    duration 4m
+    seed {seed}
+    """)
+  later_wins = outcome.history.wins.filter(win => win.at > 1m)
+  expect not later_wins.is_empty() and later_wins.all(win => win.candidacy.candidate >= 2)
+  expect outcome.final_leader() is some(leader)
+    and outcome.final_preferences().all(id => id == leader)
+}
+
+test "a robot that all hear, but that hears nobody, is preferred and never wins" {
+  outcome = simulate_text("robots a b c\nlink * -> *\ncut * -> c")
+  expect outcome.final_preferences() == [2, 2, 2]
+  expect outcome.final_leader() is none
+  expect outcome.fleet.wins.all(win => win.candidate != 2)
+}
+
+// No gap between heartbeats can be over 32s here: the period, and the longest delay.
+const uneven_pair = "robots a b\nlink * -> * delay 0s..30s\ntimeout 1s\nduration 6h"
+
+test "a timeout grows, but not more than a step past the longest gap" {
+  expect 10s < simulate_text(uneven_pair).fleet.robots[0].watches[1].timeout <= 34s
+}
+
+test "accusations stop once the timeouts have grown past the longest gap" {
+  samples = simulate_text("{uneven_pair}\ntimeout-step 31s").history.samples
+  expect samples[0][0] > 0 and samples[0] == samples[359]
+}
