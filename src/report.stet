@@ -1,0 +1,131 @@
+// The results of a run, as text.
+import unicode
+import ./election
+import ./heartbeat { RobotId }
+import ./scenario { Scenario }
+import ./simulation { Outcome }
+
+pub fn render(scenario: Scenario, outcome: Outcome) -> Text {
+  [
+    heading(scenario),
+    terms(scenario, outcome),
+    stable_periods(scenario, outcome),
+    robots(scenario, outcome),
+    verdict(scenario, outcome),
+  ].join("\n")
+}
+
+// As in 0:07.25, 12:30 or 1:05:00.
+pub fn clock(time: Duration) -> Text {
+  seconds = time.seconds()
+  whole = if time < 1h {
+    "{seconds / 60}:{(seconds % 60).zero_pad(2)}"
+  } else {
+    "{seconds / 3600}:{(seconds / 60 % 60).zero_pad(2)}:{(seconds % 60).zero_pad(2)}"
+  }
+
+  ms = time.ms() % 1000
+  if ms == 0 { whole } else { "{whole}.{ms.zero_pad(3)}" }
+}
+
+pub fn heading(scenario: Scenario) -> Text {
+  robots_text = scenario.names.size.with_noun("robot", "robots")
+  var text = "{robots_text} for {clock(scenario.duration)}, with seed {scenario.seed}\n"
+  too_late = scenario.events.count(event => event.at >= scenario.duration)
+  if too_late > 0 {
+    text += "The run ends before {too_late} of the scenario's events.\n"
+  }
+
+  text
+}
+
+fn terms(scenario: Scenario, outcome: Outcome) -> Text {
+  rows: List<List<Text>> = outcome.history.wins.map(win => {
+    ["{win.candidacy.term}", scenario.names[win.candidacy.candidate], clock(win.at)]
+  })
+
+  section("Terms won", ["term", "leader", "plan issued"], [:right, :left, :right], rows)
+}
+
+fn stable_periods(scenario: Scenario, outcome: Outcome) -> Text {
+  rows: List<List<Text>> = outcome.history.stable_periods().map(period => [
+    "{period.value.term}",
+    scenario.names[period.value.candidate],
+    clock(period.from),
+    clock(period.to),
+    clock(period.length()),
+  ])
+  titles: List<Text> = ["term", "leader", "from", "to", "length"]
+  section("Stable periods", titles, [:right, :left, :right, :right, :right], rows)
+}
+
+fn robots(scenario: Scenario, outcome: Outcome) -> Text {
+  var rows = List<List<Text>>()
+  for id, robot in outcome.fleet.robots {
+    var row: List<Text> = [
+      scenario.names[id],
+      "{outcome.fleet.accusations_against(id)}",
+      "{robot.own().restarts}",
+    ]
+    if outcome.history.stances[id] is some(stance) {
+      row.push("{robot.robots_heard()}")
+      row.push(scenario.names[stance.preferred])
+      row.push(if stance.plan is some(plan) { "term {plan.term}" } else { "no plan" })
+    } else {
+      row.append(["-", "(down)", "-"])
+    }
+
+    rows.push(row)
+  }
+
+  titles: List<Text> = ["robot", "accusations", "restarts", "hears", "prefers", "follows"]
+  section("At the end", titles, [:left, :right, :right, :right, :left, :left], rows)
+}
+
+fn section(
+  title: Str,
+  take titles: List<Text>,
+  alignments: [unicode.Align],
+  take rows: List<List<Text>>,
+) -> Text {
+  if rows.is_empty() { return "{title}: none\n" }
+  rows.insert(0, titles)
+  lines = unicode.format_table(rows, alignments).lines().map(line => "  {line}\n")
+  "{title}\n{lines.join("")}"
+}
+
+pub fn verdict(scenario: Scenario, outcome: Outcome) -> Text {
+  // The share is rounded down, so that 100% means that there was no gap at all.
+  stable_ms = outcome.history.stable_periods().sum(period => period.length().ms())
+  tenths = stable_ms * 1000 / scenario.duration.ms()
+  share = "Leadership was stable for {tenths / 10}.{tenths % 10}% of the run."
+  "{share}\n{ending(scenario, outcome)}\n"
+}
+
+fn ending(scenario: Scenario, outcome: Outcome) -> Text {
+  if outcome.history.leadership.spans.last()?.value is some(plan) {
+    return "At the end, {scenario.names[plan.candidate]} leads in term {plan.term}."
+  }
+
+  id = favorite(outcome) else return "At the end, no running majority prefers the same robot."
+  start = "At the end, a majority prefers {scenario.names[id]}"
+  if outcome.history.stances[id] is none {
+    "{start}, which is down."
+  } else if not outcome.fleet.robots[id].hears_majority() {
+    "{start}, which hears too few robots to collect their votes."
+  } else {
+    "{start}, but isn't yet following a plan from it."
+  }
+}
+
+// The robot that a majority of the fleet prefers at the end.
+fn favorite(outcome: Outcome) -> RobotId? {
+  stances = outcome.history.stances
+  for id in 0..stances.size {
+    if election.is_majority(stances.count(stance => stance?.preferred == id), stances.size) {
+      return id
+    }
+  }
+
+  none
+}
