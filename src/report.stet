@@ -4,28 +4,18 @@ import ./election
 import ./heartbeat { RobotId }
 import ./scenario { Scenario }
 import ./simulation { Outcome }
+import ./text_chart
+import ./clock_time { clock }
 
 pub fn render(scenario: Scenario, outcome: Outcome) -> Text {
   [
     heading(scenario),
+    text_chart.render(scenario.names, outcome.history),
     terms(scenario, outcome),
     stable_periods(scenario, outcome),
     robots(scenario, outcome),
     verdict(scenario, outcome),
   ].join("\n")
-}
-
-// As in 0:07.25, 12:30 or 1:05:00.
-pub fn clock(time: Duration) -> Text {
-  seconds = time.seconds()
-  whole = if time < 1h {
-    "{seconds / 60}:{(seconds % 60).zero_pad(2)}"
-  } else {
-    "{seconds / 3600}:{(seconds / 60 % 60).zero_pad(2)}:{(seconds % 60).zero_pad(2)}"
-  }
-
-  ms = time.ms() % 1000
-  if ms == 0 { whole } else { "{whole}.{ms.zero_pad(3)}" }
 }
 
 pub fn heading(scenario: Scenario) -> Text {

@@ -5,10 +5,6 @@ fn report_for(text: Str) -> Text {
   render(scenario, simulation.run(scenario))
 }
 
-test "times read as on a clock" {
-  expect [0s, 7250ms, 750s, 65m].map(clock) == ["0:00", "0:07.250", "12:30", "1:05:00"]
-}
-
 test "the report says why there's no leader at the end" {
   trio = "robots a b c\nlink * -> *\nduration 1m\n"
   expect report_for("robots a b").ends_with("no running majority prefers the same robot.\n")

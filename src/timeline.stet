@@ -23,3 +23,9 @@ pub fn Timeline.set<T: Equal + Copy>(edit self, now: Duration, take value: T) {
     @spans.push(Span { from: now, to: last.to, value })
   }
 }
+
+pub fn Timeline.duration(self) -> Duration { @spans[@spans.size - 1].to }
+
+pub fn Timeline.span_at<T>(self, time: Duration) -> read Span<T> {
+  @spans[@spans.partition_point(span => span.to <= time)]
+}
