@@ -1,4 +1,4 @@
-// leader SCENARIO [--seed N]
+// leader SCENARIO [--seed N] [--svg FILE]
 import cli
 import io
 import system
@@ -6,14 +6,18 @@ import ./parser
 import ./report
 import ./scenario { Scenario }
 import ./simulation
+import ./svg_chart
 
 // Simulates robots that elect a leader over one-way links, and charts what happens.
 data Options {
   scenario: cli.FileOrDash,  // the robots, links and events, or - for standard input
   seed: Int?,                // use this seed in place of the scenario's
+  svg: cli.File?,            // also draw the charts in this file
 }
 
-Options is cli.Cli { scenario as "SCENARIO", seed as "--seed N" }
+Options is cli.Cli {
+  scenario as "SCENARIO", seed as "--seed N", svg as "--svg FILE"
+}
 
 type Failure = bad_input(Text) | write_failed(Text)
 
@@ -27,11 +31,25 @@ fn read_scenario(source: cli.FileOrDash) -> Scenario {
   }
 }
 
+fn check_output(options: Options) {
+  input = options.scenario.path() else return
+  output = options.svg else return
+  is_same = io.is_same_file(input, output.path()) catch e { fail Failure.bad_input("{e}") }
+  if is_same { fail Failure.bad_input("--svg would overwrite the scenario") }
+}
+
 fn run(options: Options) {
+  check_output(options)
   var scenario = read_scenario(options.scenario)
   if options.seed is some(seed) { scenario.seed = seed }
 
   outcome = simulation.run(scenario)
+  if options.svg is some(file) {
+    caption = report.heading(scenario) + report.verdict(scenario, outcome)
+    picture = svg_chart.render(scenario.names, outcome.history, caption)
+    io.save_or_print(file.path(), add => add(picture)) catch e { fail Failure.write_failed("{e}") }
+  }
+
   io.with_stdout(add => add(report.render(scenario, outcome))) catch e {
     fail Failure.write_failed("the output is incomplete: {e}")
   }
