@@ -3,7 +3,10 @@
 ## Open questions
 - **What should happen when the best-heard robot can't hear?** A robot with a dead receiver is heard
   by all, is never accused, and accuses everyone else. By the spec's rules the whole fleet comes to
-  prefer it, and since no vote reaches it, nobody issues a new plan. The program follows the spec.
+  prefer it, and since no vote reaches it, nobody issues a new plan. By default the program follows
+  the spec, and its report names the cause (examples/deaf.txt). The scenario line
+  `when-cut-off accuse-self` mends it: a robot that can't hear a majority accuses itself in place of
+  the others. That departs from the spec's words, so it's off. Should it be the default?
 
 ## Rules that must always hold
 1. At most one robot wins a majority in any numbered term, whatever is lost, repeated, delayed or

@@ -38,9 +38,9 @@ fn Model.check(self, fleet: Fleet, actor: Robot) {
 
 // Lets the robots act in a random order, while packets are lost, repeated and delivered late.
 // Returns the number of terms that were won.
-fn run_against_model(seed: Int, size: Size) -> Int {
+fn run_against_model(seed: Int, size: Size, when_cut_off: robot.Blame) -> Int {
   var rng = random.new(seed), now = 0s
-  var fleet = Fleet.new(size, Settings { timeout: 2s, timeout_step: 100ms })
+  var fleet = Fleet.new(size, Settings { timeout: 2s, timeout_step: 100ms, when_cut_off })
   var model = Model { known: List.filled(size, Set<Accusation>()) }
   for _ in 0..2000 {
     now += rng.below(100) * 1ms
@@ -69,10 +69,14 @@ fn run_against_model(seed: Int, size: Size) -> Int {
 
 type SmallFleet = Size where 1 <= it <= 6
 
-test "on a hostile network, counts and votes match the model" (seed: Int, size: SmallFleet) {
-  _ = run_against_model(seed, size)
+test "on a hostile network, counts and votes match the model" (
+  seed: Int,
+  size: SmallFleet,
+  blame: robot.Blame,
+) {
+  _ = run_against_model(seed, size, blame)
 }
 
 test "those runs have many elections in them" {
-  expect List.filled_by(10, seed => run_against_model(seed, 4)).sum() >= 20
+  expect List.filled_by(10, seed => run_against_model(seed, 4, :accuse_others)).sum() >= 20
 }

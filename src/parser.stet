@@ -1,7 +1,7 @@
 // Reads a scenario file. README.md describes the format.
 import time
 import ./heartbeat { RobotId }
-import ./robot { Settings }
+import ./robot { Blame, Settings }
 import ./scenario { Change, Event, Probability, Quality, Route, Scenario }
 import ./watch { Interval }
 
@@ -17,6 +17,7 @@ type Draft {
   heartbeat: Interval = 2s,
   timeout: Interval? = none,
   timeout_step: Interval? = none,
+  when_cut_off: Blame = :accuse_others,
   seed: Int = 1,
   events: List<Event> = [],
 }
@@ -40,6 +41,7 @@ pub fn parse(text: Str) -> Scenario {
     settings: Settings {
       timeout: draft.timeout else (draft.heartbeat * 4),
       timeout_step: draft.timeout_step else draft.heartbeat,
+      when_cut_off: draft.when_cut_off,
     },
     seed: draft.seed,
     events: draft.events.sorted_by(event => event.at),
@@ -65,6 +67,7 @@ fn Draft.read_setting(edit self, name: Str, values: [Str]) {
     "heartbeat" => @heartbeat = read_interval(only_value(name, values))
     "timeout" => @timeout = read_interval(only_value(name, values))
     "timeout-step" => @timeout_step = read_interval(only_value(name, values))
+    "when-cut-off" => @when_cut_off = read_blame(only_value(name, values))
     "seed" => @seed = read_seed(only_value(name, values))
     else => fail Mistake { message: "no line begins with `{name}`" }
   }
@@ -192,6 +195,14 @@ fn read_time(word: Str) -> Duration {
 
 fn read_interval(word: Str) -> Interval {
   Interval.of(read_time(word)) else fail Mistake { message: "this time has to be more than zero" }
+}
+
+fn read_blame(word: Str) -> Blame {
+  match word {
+    "accuse-others" => :accuse_others
+    "accuse-self" => :accuse_self
+    else => fail Mistake { message: "expected accuse-others or accuse-self, not `{word}`" }
+  }
 }
 
 fn read_seed(word: Str) -> Int {

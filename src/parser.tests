@@ -51,6 +51,7 @@ test "mistakes in other lines" {
     ("timeout 5us", "expected whole milliseconds"),
     ("at -1s crash a", "expected whole milliseconds"),
     ("at 1s", "expected `link A -> B`"),
+    ("when-cut-off sulk", "expected accuse-others or accuse-self, not `sulk`"),
     ("seed x", "expected a whole number, not `x`"),
     ("crash c", "no robot is named `c`"),
     ("link a => b", "expected -> or <->, not `=>`"),

@@ -8,7 +8,12 @@ import ./watch { Interval, Watch }
 pub data Settings {
   timeout: Interval,       // How long a robot waits for another's heartbeat at first.
   timeout_step: Interval,  // How much longer it waits after each mistake.
+  when_cut_off: Blame = :accuse_others,
 }
+
+// Whom a robot that can't hear a majority accuses when a deadline passes. By accusing the others, a
+// robot with a dead receiver makes itself the fleet's favorite, though no vote can reach it.
+pub type Blame = accuse_others | accuse_self
 
 pub type Robot {
   pub readonly id: RobotId,
@@ -140,13 +145,16 @@ fn Robot.accuse_the_late(edit self, now: Duration) {
   claim @own().vote == old @own().vote and @own().plan == old @own().plan
 
   spec start = self
+  blames_itself = @settings.when_cut_off is :accuse_self and not @hears_majority()
   for other in 0..@watches.size {
     invariant @id == start.id and @watches.size == start.watches.size
     invariant knows_the_same_of_others(start, self)
     invariant @own().vote == start.own().vote and @own().plan == start.own().plan
     invariant every each in other..@watches.size { @watches[each] == start.watches[each] }
     invariant every each, count in start.own().accusations {
-      if each < other and each != @id and now > start.watches[each].deadline {
+      if blames_itself and each == @id {
+        @own().accusations[each] >= count
+      } else if not blames_itself and each < other and is_late(start, each, now) {
         @own().accusations[each] > count
       } else {
         @own().accusations[each] == count
@@ -155,7 +163,9 @@ fn Robot.accuse_the_late(edit self, now: Duration) {
 
     if other == @id { continue }
     missed = @watches[other].expire(now)
-    if missed > 0 { @accuse(other, missed) }
+    if missed > 0 {
+      @accuse(if blames_itself { @id } else { other }, missed)
+    }
   }
 }
 
@@ -177,13 +187,22 @@ pub spec fn knows_the_same_of_others(before: Robot, after: Robot) -> Bool {
   }
 }
 
-// The robot has accused each other robot whose deadline had passed, and no others.
+// The robot has accused each other robot whose deadline had passed, and no others. But if it's cut
+// off and set to accuse itself, it has accused nobody else.
 pub spec fn accused_the_late(before: Robot, own: Heartbeat, now: Duration) -> Bool {
+  blames_itself = before.settings.when_cut_off is :accuse_self
+    and 2 * (1 + before.watches.count(watch => watch.state is :on_time)) <= before.watches.size
   own.accusations.size == before.watches.size and every accused, count in before.own().accusations {
-    if accused != before.id and now > before.watches[accused].deadline {
+    if blames_itself and accused == before.id {
+      own.accusations[accused] >= count
+    } else if not blames_itself and is_late(before, accused, now) {
       own.accusations[accused] > count
     } else {
       own.accusations[accused] == count
     }
   }
+}
+
+pub spec fn is_late(robot: Robot, other: Int, now: Duration) -> Bool {
+  other != robot.id and robot.watches.get(other) is some(watch) and now > watch.deadline
 }

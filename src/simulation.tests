@@ -98,3 +98,58 @@ test "accusations stop once the timeouts have grown past the longest gap" {
   samples = simulate_text("{uneven_pair}\ntimeout-step 31s").history.samples
   expect samples[0][0] > 0 and samples[0] == samples[359]
 }
+
+test "a deaf robot that accuses itself leaves the others their leader" (seed: Int) {
+  outcome = simulate_text("""
+    robots a b c
+    link * -> *
+    at 1m cut * -> {each("a", "c")}
+    when-cut-off accuse-self
+    duration 3m
+    seed {seed}
+    """)
+  expect outcome.final_leader() is some(leader) and outcome.fleet.robots[leader].hears_majority()
+  expect outcome.history.stable_periods().last() is some(period) and period.from < 90s
+}
+
+// Whether each robot has a route to each other, by sender and then receiver.
+fn routes_over(links: [List<Bool>]) -> List<List<Bool>> {
+  size = links.size
+  var reaches = List.filled_by(size, a => List.filled_by(size, b => a == b or links[a][b]))
+  for via in 0..size {
+    for a in 0..size {
+      for b in 0..size {
+        reaches[a][b] = reaches[a][b] or (reaches[a][via] and reaches[via][b])
+      }
+    }
+  }
+
+  reaches
+}
+
+// A robot can only win if it has routes both to and from a majority.
+test "on any map of sound links, a leader settles in if one can" (seed: Int, blames_itself: Bool) {
+  var rng = random.new(seed)
+  size = rng.between(2, 6)
+  links = List.filled_by(size, a => List.filled_by(size, b => a != b and rng.chance(0.45)))
+  ids = List.filled_by(size, id => id)
+
+  var text =
+    "robots {ids.map(id => "r{id}").join(" ")}\nseed {seed}\nduration 5m\ntimeout-step 10s\n"
+  if blames_itself { text += "when-cut-off accuse-self\n" }
+  for a in ids {
+    for b in ids.filter(b => links[a][b]) { text += "link r{a} -> r{b} delay 100ms..1s echo 10%\n" }
+  }
+
+  outcome = simulate_text(text)
+  reaches = routes_over(links)
+  able = ids.filter(a => 2 * ids.count(b => reaches[a][b] and reaches[b][a]) > size)
+  expect outcome.fleet.wins.all(win => able.has(win.candidate))
+
+  // By the spec's rules alone, a robot that's heard by those robots but can't hear them spoils it.
+  is_spoiled = able.any(a => ids.any(b => reaches[b][a] and not reaches[a][b]))
+  if not able.is_empty() and (blames_itself or not is_spoiled) {
+    expect outcome.final_leader() is some(leader) and able.has(leader)
+    expect outcome.history.stable_periods().last() is some(period) and period.from < 2m
+  }
+}
