@@ -5,11 +5,12 @@ test "a heartbeat right at its deadline is on time" {
 }
 
 test "each timeout of silence is one missed deadline, however often it's checked" (gaps: List<u8>) {
-  var watch = Watch.new(5s, 0s), seconds = 0, missed = 0
+  var watch = Watch.new(5s, 0s), seconds = 0, missed = 0, next_deadline = 5
   for gap in gaps {
     seconds += gap
     missed += watch.expire(seconds * 1s)
-    expect missed == List.filled_by(seconds, second => second).count(s => s > 0 and s % 5 == 0)
+    while next_deadline < seconds { next_deadline += 5 }
+    expect missed == next_deadline / 5 - 1
   }
 }
 
