@@ -3,7 +3,7 @@ import markup
 import ./clock_time { clock }
 import ./heartbeat { RobotId }
 import ./history { History, part_of }
-import ./timeline { Span }
+import ./timeline { Timeline }
 
 const plot_width = 900
 const lane_height = 22
@@ -13,6 +13,9 @@ const char_width = 8  // Generous for the font, so that a label which is thought
 // These can be told apart with most kinds of color blindness.
 const palette: [Str] = ["#56b4e9", "#e69f00", "#2bb58c", "#cc79a7", "#d9c92b", "#8f8fe0", "#e07440"]
 const gray = "#e4e4e4"
+const dark = "#909090"
+
+data Look { fill: Text, label: Text }
 
 // Draws from the top down. The time axis begins at x = 0, with the robots' names to its left.
 type Canvas { names: [Text], duration: Duration, shapes: List<Html> = [], y: Int = 0 }
@@ -41,29 +44,31 @@ pub fn render(names: [Text], record: History, caption: Str) -> Text {
 }
 
 fn Canvas.draw_leadership(edit self, record: History) {
-  @heading("Stable leader (gray: none; tick: a term is won)")
-  for span in record.leadership.spans {
-    label = if span.value is some(plan) {
-      "{@names[plan.candidate]}, term {plan.term}"
+  names = @names
+  @heading("Stable leader (pale: none; dark gray: changing fast; tick: a term is won)")
+  @lane(record.leadership, plan => Look {
+    fill: color(plan?.candidate),
+    label: if plan is some(stable) {
+      "{names[stable.candidate]}, term {stable.term}"
     } else {
       "none"
-    }
-
-    @bar(span, span.value?.candidate, label)
-  }
+    },
+  })
 
   for win in record.wins { @line(@x(win.at), @y - 5, @x(win.at), @y, "black") }
   @y += lane_height
 }
 
 fn Canvas.draw_preferences(edit self, record: History) {
-  @heading("Whom each robot prefers (gray: it's down)")
+  names = @names
+  @heading("Whom each robot prefers (pale: it's down; dark gray: changing fast)")
   for id, preferences in record.preferences {
     @text(-24.0, @y + 15, @names[id], anchor: "end")
     @swatch(-18, @y + 5, id)
-    for span in preferences.spans {
-      @bar(span, span.value, if span.value is some(preferred) { @names[preferred] } else { "down" })
-    }
+    @lane(preferences, preferred => Look {
+      fill: color(preferred),
+      label: if preferred is some(other) { names[other] } else { "down" },
+    })
 
     @y += lane_height
   }
@@ -132,14 +137,35 @@ fn Canvas.heading(edit self, title: Str) {
   @y += 42
 }
 
-// Fills part of the current lane in a robot's color. Its tooltip has the exact times.
-fn Canvas.bar<T>(edit self, span: Span<T>, robot: RobotId?, label: Str) {
-  left = @x(span.from)
-  width = @x(span.to) - left
+// Spans in a row that are each under a pixel wide share one bar, so the picture stays small however
+// often a value changes.
+fn Canvas.lane<T>(edit self, values: Timeline<T>, look_of: fn(T) -> Look) {
+  spans = values.spans
+  pixel = @duration / plot_width
+  var first = 0
+  while first < spans.size {
+    narrow = spans[first..].find_where(span => span.length() >= pixel) else (spans.size - first)
+    count = max(narrow, 1)
+    look = if count == 1 {
+      look_of(spans[first].value)
+    } else {
+      Look { fill: dark, label: "changing" }
+    }
+
+    @bar(spans[first].from, spans[first + count - 1].to, look)
+    first += count
+  }
+}
+
+// Fills part of the current lane. Its tooltip has the exact times.
+fn Canvas.bar(edit self, from: Duration, to: Duration, look: Look) {
+  left = @x(from)
+  width = @x(to) - left
+  tooltip: Html = "<title>{clock(from)} to {clock(to)}: {look.label}</title>"
   @shapes.push("""
-    <rect x="{left.to_fixed(2)}" y="{@y}" width="{width.to_fixed(2)}" height="{lane_height - 2}" fill="{color(robot)}"><title>{clock(span.from)} to {clock(span.to)}: {label}</title></rect>
+    <rect x="{left.to_fixed(2)}" y="{@y}" width="{width.to_fixed(2)}" height="{lane_height - 2}" fill="{look.fill}">{tooltip}</rect>
     """)
-  if width >= F64(char_width * (label.size + 1)) { @text(left + 5.0, @y + 15, label) }
+  if width >= F64(char_width * (look.label.size + 1)) { @text(left + 5.0, @y + 15, look.label) }
 }
 
 fn Canvas.swatch(edit self, x: Int, y: Int, id: RobotId) {

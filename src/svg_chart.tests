@@ -14,3 +14,12 @@ test "a bar's place and color match its times and its robot" {
 test "the count axis runs from zero to the highest count" {
   expect [0, 9, 99].map(count => height_of(count, 99)) == [0, 120, 240]
 }
+
+test "a preference that never settles doesn't make the picture grow" {
+  // Two deaf robots take turns at being the least accused.
+  scenario = parser.parse("robots a b c\nlink * -> c\nduration 4h")
+  record = simulation.run(scenario).history
+  picture = render(scenario.names, record, "")
+  expect record.preferences[2].spans.size > 1000
+  expect picture.count("<rect") < 30 and picture.contains(": changing<")
+}
