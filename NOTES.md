@@ -7,6 +7,9 @@
   the spec, and its report names the cause (examples/deaf.txt). The scenario line
   `when-cut-off accuse-self` mends it: a robot that can't hear a majority accuses itself in place of
   the others. That departs from the spec's words, so it's off. Should it be the default?
+- **Should old accusations fade?** The spec doesn't say so, and they don't. So a leader that falls
+  silent stays preferred until its count passes the next lowest, which takes longer the further
+  ahead it was.
 
 ## Rules that must always hold
 1. At most one robot wins a majority in any numbered term, whatever is lost, repeated, delayed or
@@ -17,3 +20,22 @@
 5. A robot accuses another only for a missed deadline, and waits longer after each mistake.
 6. Every restart counts against the robot that restarted.
 7. The charts show stable leadership only while a running majority is behind one running leader.
+
+## Other rules
+- Every robot is a candidate, and is watched by every other, even one that it has never heard.
+- A heartbeat that arrives right at its deadline is on time. Only a newer heartbeat meets one.
+- A timeout never shrinks, and has no upper limit.
+- A restart keeps a robot's own accusations, vote, plan and timeouts. It forgets what the others
+  said, so it may prefer the wrong robot until it hears a packet.
+- A leader issues one plan in a term. A plan is just its term and its leader, with no waypoints.
+- A leader whose plan is still the newest it knows doesn't stand again, even after a restart or a
+  spell out of favor. So one term can have several stable periods.
+- Votes and plans only change hands with heartbeats, so each hop can take a heartbeat period.
+- A leader that's running but unheard counts as stable until the majority stops preferring it.
+- The charts show the accusations that were really made, which may be more than any robot knows of.
+- Events at the same time happen in the order of their lines, before any robot acts. Those at or
+  after the end don't happen, and the report says how many there were.
+- A packet that's already in the water still arrives if its link is cut or its sender crashes. One
+  that reaches a robot that's down is lost. Crashing a robot that's down does nothing.
+- Times are whole milliseconds. Names are compared byte by byte, so `r10` comes before `r2`.
+- The text charts have letters for 52 robots, and show any others as `#`.
