@@ -5,7 +5,6 @@ part proofs/fleet
 
 import ./heartbeat { Candidacy, Heartbeat, Packet, RobotId }
 import ./robot { Robot, Settings }
-import ./tally
 
 pub type PacketId = Size
 
@@ -122,6 +121,7 @@ pub proof fn one_winner_in_a_term(fleet: Fleet, first: Candidacy, second: Candid
 
   claim first.candidate == second.candidate
 
+  // Two majorities share a robot, and that robot cast only one vote in the term.
   counts_overlap(fleet.votes_cast, votes => votes.has(first), votes => votes.has(second))
 }
 
@@ -139,6 +139,4 @@ pub proof fn counts_are_never_inflated(fleet: Fleet, id: RobotId, accused: Robot
 
   claim fleet.robots[id].tally.counts[accused]
     <= fleet.robots.sum(accuser => accuser.own().accusations.get(accused) else 0)
-
-  known_accusations_were_made(fleet.robots[id].tally.heartbeats, fleet.robots, accused)
 }

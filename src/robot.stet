@@ -72,15 +72,11 @@ pub fn Robot.hear(edit self, packet: [Frozen<Heartbeat>], now: Duration) {
   @accuse_the_late(now)
   spec start = self
   for author, heard in packet {
-    invariant @id == start.id and @watches.size == start.watches.size
     invariant every other, held in start.tally.heartbeats {
       other == @id
         or @tally.heartbeats[other]
           == if other < author { newer(held, packet[other]) } else { held }
     }
-
-    invariant @own().vote == start.own().vote and @own().accusations == start.own().accusations
-    invariant @own().plan == start.own().plan or any each in packet { @own().plan == each.plan }
 
     if author == @id or heard.sequence <= @tally.heartbeats[author].sequence { continue }
     has_restarted = heard.restarts > @tally.heartbeats[author].restarts
@@ -147,9 +143,6 @@ fn Robot.accuse_the_late(edit self, now: Duration) {
   spec start = self
   blames_itself = @settings.when_cut_off is :accuse_self and not @hears_majority()
   for other in 0..@watches.size {
-    invariant @id == start.id and @watches.size == start.watches.size
-    invariant knows_the_same_of_others(start, self)
-    invariant @own().vote == start.own().vote and @own().plan == start.own().plan
     invariant every each in other..@watches.size { @watches[each] == start.watches[each] }
     invariant every each, count in start.own().accusations {
       if blames_itself and each == @id {

@@ -20,8 +20,6 @@ pub fn stable_plan(stances: [Stance?]) -> Candidacy? {
   }
 
   for id, stance in stances {
-    invariant every plan: Candidacy { plan.candidate >= id or not is_stable(stances, plan) }
-
     own = stance else continue
     plan = own.plan else continue
     if own.preferred != id or plan.candidate != id { continue }
@@ -35,10 +33,4 @@ pub proof fn one_stable_plan_at_a_time(stances: [Stance?], first: Candidacy, sec
   require is_stable(stances, first), is_stable(stances, second)
 
   claim first == second
-
-  counts_overlap(
-    stances,
-    stance => stance == Stance { preferred: first.candidate, plan: first },
-    stance => stance == Stance { preferred: second.candidate, plan: second },
-  )
 }

@@ -1,20 +1,6 @@
 // Lemmas that compare two lists robot by robot.
 part of fleet
 
-proof fn known_accusations_were_made(known: [Frozen<Heartbeat>], robots: [Robot], accused: Int) {
-  require known.size == robots.size
-  require every author, each in known {
-    (each.accusations.get(accused) else 0) <= (robots[author].own().accusations.get(accused) else 0)
-  }
-
-  claim tally.total_against(known, accused)
-    <= robots.sum(accuser => accuser.own().accusations.get(accused) else 0)
-
-  if known.size > 0 {
-    known_accusations_were_made(known[1..], robots[1..], accused)
-  }
-}
-
 proof fn known_votes_were_cast(
   known: [Frozen<Heartbeat>],
   cast: [List<Candidacy>],
