@@ -10,6 +10,10 @@
 - **Should old accusations fade?** The spec doesn't say so, and they don't. So a leader that falls
   silent stays preferred until its count passes the next lowest, which takes longer the further
   ahead it was.
+- **May robots compare their clocks?** They do in one place. A heartbeat says when its author last
+  restarted, so that a robot which has just restarted can tell whether the other did so before it or
+  after. The simulated clocks agree. If real ones differ, two restarts that are closer together than
+  that difference may be taken in the wrong order, which adds or misses one step of one timeout.
 
 ## Rules that must always hold
 1. At most one robot wins a majority in any numbered term, whatever is lost, repeated, delayed or
@@ -24,9 +28,12 @@
 ## Other rules
 - Every robot is a candidate, and is watched by every other, even one that it has never heard.
 - A heartbeat that arrives right at its deadline is on time. Only a newer heartbeat meets one.
+- An accusation was a mistake if the next new heartbeat shows no restart since the previous one. A
+  restart that came no later than the accuser's own latest start doesn't count as one.
 - A timeout never shrinks, and has no upper limit.
 - A restart keeps a robot's own accusations, vote, plan and timeouts. It forgets what the others
-  said, so it may prefer the wrong robot until it hears a packet.
+  said, so it may prefer the wrong robot until it hears a packet, and the first heartbeat that it
+  hears of each robot counts as new, however old that is.
 - A leader issues one plan in a term. A plan is just its term and its leader, with no waypoints.
 - A leader whose plan is still the newest it knows doesn't stand again, even after a restart or a
   spell out of favor. So one term can have several stable periods.

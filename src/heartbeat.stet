@@ -15,8 +15,9 @@ pub fn term_of(candidacy: Candidacy?) -> Size { candidacy?.term else 0 }
 pub data Heartbeat {
   sequence: Size = 0,  // How many heartbeats its author has sent. This outlasts a restart.
   restarts: Size = 0,
-  accusations: List<Size>,  // How often its author has accused each robot, by id.
-  vote: Candidacy? = none,  // Its author's latest vote. A robot stands by voting for itself.
+  started_at: Duration = 0s,  // The time of its author's latest restart, if there's been one.
+  accusations: List<Size>,    // How often its author has accused each robot, by id.
+  vote: Candidacy? = none,    // Its author's latest vote. A robot stands by voting for itself.
   // The plan that its author follows, which is the newest it has heard of.
   plan: Candidacy? = none,
 }

@@ -79,7 +79,7 @@ pub fn Robot.hear(edit self, packet: [Frozen<Heartbeat>], now: Duration) {
     }
 
     if author == @id or heard.sequence <= @tally.heartbeats[author].sequence { continue }
-    has_restarted = heard.restarts > @tally.heartbeats[author].restarts
+    has_restarted = @is_news_of_restart(author, heard.value)
     @watches[author].renew(now, has_restarted, @settings.timeout_step)
     @tally.put(author, heard)
     if term_of(heard.plan) > term_of(@own().plan) {
@@ -127,10 +127,17 @@ pub fn Robot.restart(edit self, now: Duration) {
 
   var own = copy @own()
   own.restarts += 1
+  own.started_at = now
   own.accusations[@id] += 1
   @tally = Tally.new(@watches.size)
   @publish(own)
   for edit watch in @watches { watch = Watch.new(watch.timeout, now) }
+}
+
+// Whether this heartbeat's author restarted while the robot was waiting for it. A robot forgets the
+// others' restarts when it restarts itself, so their number alone would make an old one look new.
+fn Robot.is_news_of_restart(self, author: RobotId, heard: Heartbeat) -> Bool {
+  heard.restarts > @tally.heartbeats[author].restarts and heard.started_at > @own().started_at
 }
 
 // Accusations only leave with a heartbeat, so it's enough to do this before hearing or sending one.

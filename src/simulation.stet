@@ -50,7 +50,7 @@ fn Simulation.new(scenario: Scenario) -> Simulation {
 
   for index, event in scenario.events { simulation.schedule(event.at, :change(index)) }
 
-  // The robots' clocks aren't in step, so each has its own moment in the heartbeat period.
+  // The robots don't beat in step, so each has its own moment in the heartbeat period.
   var rng = random.new(scenario.seed)
   for id in 0..size {
     simulation.schedule(rng.below(scenario.heartbeat.ms()) * 1ms, :beat(id))

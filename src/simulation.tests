@@ -153,3 +153,36 @@ test "on any map of sound links, a leader settles in if one can" (seed: Int, bla
     expect outcome.history.stable_periods().last() is some(period) and period.from < 2m
   }
 }
+
+// b restarts at 1m, and doesn't hear a until 1m20s.
+fn silence_after_restart(more_lines: Str) -> Outcome {
+  simulate_text("""
+    robots a b
+    link * -> *
+    at 58s cut a -> b
+    at 1m restart b
+    at 1m20s link a -> b
+    at 2m cut a -> b
+    {more_lines}
+    """)
+}
+
+test "a restarted robot waits longer after a mistake, whenever the other restarted before it" {
+  expect silence_after_restart("").fleet.accusations_against(0) == 49
+
+  outcome = silence_after_restart(
+    each("restart a", "at 59s restart a", "at 30s crash b\nat 40s restart a", "at 1m restart a")
+  )
+  expect outcome.fleet.robots[1].watches[0].timeout == 10s
+  expect outcome.fleet.accusations_against(0) == 50
+}
+
+test "a restarted robot made no mistake if the other restarted during the silence" {
+  outcome = silence_after_restart(each("at 1m1ms restart a", "at 50s crash a\nat 1m15s restart a"))
+  expect outcome.fleet.robots[1].watches[0].timeout == 8s
+}
+
+test "a restart at the very start doesn't excuse a later mistake" {
+  outcome = simulate_text("robots a b\nrestart a\nat 20s link a -> b\nduration 1m")
+  expect outcome.fleet.robots[1].watches[0].timeout == 10s
+}
