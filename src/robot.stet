@@ -3,7 +3,7 @@
 import ./election
 import ./heartbeat { Heartbeat, Packet, RobotId, term_of }
 import ./tally { Tally }
-import ./watch { Interval, Watch }
+import ./watch { Interval, Watch, deadlines_missed }
 
 pub data Settings {
   timeout: Interval,       // How long a robot waits for another's heartbeat at first.
@@ -153,9 +153,9 @@ fn Robot.accuse_the_late(edit self, now: Duration) {
     invariant every each in other..@watches.size { @watches[each] == start.watches[each] }
     invariant every each, count in start.own().accusations {
       if blames_itself and each == @id {
-        @own().accusations[each] >= count
-      } else if not blames_itself and each < other and is_late(start, each, now) {
-        @own().accusations[each] > count
+        @own().accusations[each] == count + missed_by_first(start, other, now)
+      } else if not blames_itself and each < other {
+        @own().accusations[each] == count + missed_by(start, each, now)
       } else {
         @own().accusations[each] == count
       }
@@ -187,22 +187,40 @@ pub spec fn knows_the_same_of_others(before: Robot, after: Robot) -> Bool {
   }
 }
 
-// The robot has accused each other robot whose deadline had passed, and no others. But if it's cut
-// off and set to accuse itself, it has accused nobody else.
+// The robot has made exactly one accusation for each deadline that had passed, and no others. Each
+// is against the robot that missed it, unless this one is cut off and set to accuse itself.
 pub spec fn accused_the_late(before: Robot, own: Heartbeat, now: Duration) -> Bool {
-  blames_itself = before.settings.when_cut_off is :accuse_self
-    and 2 * (1 + before.watches.count(watch => watch.state is :on_time)) <= before.watches.size
   own.accusations.size == before.watches.size and every accused, count in before.own().accusations {
-    if blames_itself and accused == before.id {
-      own.accusations[accused] >= count
-    } else if not blames_itself and is_late(before, accused, now) {
-      own.accusations[accused] > count
-    } else {
-      own.accusations[accused] == count
-    }
+    own.accusations[accused]
+      == count
+        + if not takes_the_blame(before) {
+          missed_by(before, accused, now)
+        } else if accused == before.id {
+          missed_by_first(before, before.watches.size, now)
+        } else {
+          0
+        }
   }
 }
 
-pub spec fn is_late(robot: Robot, other: Int, now: Duration) -> Bool {
-  other != robot.id and robot.watches.get(other) is some(watch) and now > watch.deadline
+pub spec fn takes_the_blame(robot: Robot) -> Bool {
+  robot.settings.when_cut_off is :accuse_self
+    and 2 * (1 + robot.watches.count(watch => watch.state is :on_time)) <= robot.watches.size
+}
+
+// How many of this robot's deadlines the other has missed, and hasn't yet been accused for.
+pub spec fn missed_by(robot: Robot, other: Int, now: Duration) -> Int {
+  watch = robot.watches.get(other) else return 0
+  if other == robot.id { 0 } else { deadlines_missed(watch, now) }
+}
+
+// The same, added up over the first `count` robots.
+pub spec fn missed_by_first(robot: Robot, count: Int, now: Duration) -> Int {
+  claim result >= 0
+
+  if count <= 0 {
+    0
+  } else {
+    missed_by_first(robot, count - 1, now) + missed_by(robot, count - 1, now)
+  }
 }

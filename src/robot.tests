@@ -96,3 +96,26 @@ test "a restart keeps a robot's vote" {
   robots[2].restart(4s)
   expect robots[2].own().vote == heartbeat.Candidacy { term: 1, candidate: 0 }
 }
+
+test "a cut-off robot that accuses itself does so once for each missed deadline" {
+  var robot = Robot.new(1, 3, Settings { ..settings, when_cut_off: :accuse_self })
+  for (now, count) in [(5s, 0), (6s, 2), (6s, 2), (10s, 2), (21s, 8)] {
+    _ = robot.beat(now)
+    expect robot.own().accusations == [0, count, 0]
+  }
+}
+
+test "a robot that's set to accuse itself accuses the others while it hears a majority" {
+  var robots =
+    List.filled_by(3, id => Robot.new(id, 3, Settings { ..settings, when_cut_off: :accuse_self }))
+  send(edit robots, 0, [1], 4s)
+  send(edit robots, 1, [], 6s)
+  expect robots[1].own().accusations == [0, 0, 1]
+
+  // It judges that before it counts the deadlines, so the one that cuts it off isn't its own fault.
+  send(edit robots, 1, [], 10s)
+  expect robots[1].own().accusations == [1, 0, 1]
+
+  send(edit robots, 1, [], 15s)
+  expect robots[1].own().accusations == [1, 2, 1]
+}

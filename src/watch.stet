@@ -17,15 +17,28 @@ pub fn Watch.new(timeout: Interval, now: Duration) -> Watch {
   Watch { timeout, deadline: now + timeout }
 }
 
+// How many of the deadline, and those that follow it a timeout apart, are before `now`.
+pub spec fn deadlines_missed(watch: Watch, now: Duration) -> Int {
+  claim result >= 0 and (result > 0) == (now > watch.deadline)
+
+  late_by = now.micros() - watch.deadline.micros()
+  if late_by <= 0 { 0 } else { 1 + (late_by - 1) / watch.timeout.micros() }
+}
+
 // Returns how many deadlines have passed since the last call. Each one starts another timeout, so
 // a robot that stays silent goes on missing them. A heartbeat right at its deadline is on time.
 pub fn Watch.expire(edit self, now: Duration) -> Size {
+  claim result == deadlines_missed(old self, now)
   claim (result > 0) == (now > old @deadline)
+  claim @deadline == old @deadline + @timeout * result
+
+  // No deadline is left to be counted a second time.
+  claim if old @deadline >= 0s { deadlines_missed(self, now) == 0 }
   claim @timeout == old @timeout
   claim @state == if result > 0 { State.overdue } else { old @state }
 
   if now <= @deadline { return 0 }
-  missed = (now - @deadline).micros().ceil_div(@timeout.micros())
+  missed = (now.micros() - @deadline.micros()).ceil_div(@timeout.micros())
   @deadline += @timeout * missed
   @state = :overdue
   missed
