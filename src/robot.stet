@@ -3,7 +3,7 @@
 import ./election
 import ./heartbeat { Heartbeat, Packet, RobotId, term_of }
 import ./tally { Tally }
-import ./watch { Interval, Watch, deadlines_missed }
+import ./watch { Interval, Watch, deadlines_missed, is_expired }
 
 pub data Settings {
   timeout: Interval,       // How long a robot waits for another's heartbeat at first.
@@ -22,11 +22,19 @@ pub type Robot {
   pub readonly watches: List<Watch>,  // By id. Its own is never used.
 }
   claim @id < @watches.size and @tally.heartbeats.size == @watches.size
+  claim @watches[@id].state is :unheard  // So it doesn't count itself twice among those it hears.
+  claim every method { @id == old @id and @settings == old @settings }
+  // No timeout ever shrinks.
+  claim every method {
+    @watches.size == old @watches.size
+      and every other, watch in @watches { watch.timeout >= (old @watches)[other].timeout }
+  }
 
 pub fn Robot.new(id: RobotId, fleet_size: Size, settings: Settings) -> Robot {
   require id < fleet_size
 
-  claim result.id == id and result.watches.size == fleet_size
+  claim result.id == id and result.watches.size == fleet_size and result.settings == settings
+  claim every watch in result.watches { is_fresh(watch, settings.timeout, 0s) }
   claim every each in result.tally.heartbeats { each.value == heartbeat.blank(fleet_size) }
 
   Robot {
@@ -58,14 +66,22 @@ pub fn Robot.hears_majority(self) -> Bool { election.is_majority(@robots_heard()
 pub fn Robot.hear(edit self, packet: [Frozen<Heartbeat>], now: Duration) {
   require packet.size == @watches.size
 
-  claim @id == old @id and @watches.size == old @watches.size
-
   // It ends up with the newer of each robot's two heartbeats, so hearing one twice changes nothing.
   claim every author, heard in packet {
     author == @id or @tally.heartbeats[author] == newer((old @tally).heartbeats[author], heard)
   }
 
+  // Only a newer heartbeat meets a deadline.
+  claim every author, heard in packet {
+    if is_news(old self, author, heard.value) {
+      is_renewed(old self, author, heard.value, @watches[author], now)
+    } else {
+      author == @id or is_expired((old @watches)[author], @watches[author], now)
+    }
+  }
+
   claim accused_the_late(old self, @own(), now)
+  claim @own().restarts == old @own().restarts and @own().started_at == old @own().started_at
   claim @own().vote == old @own().vote
   claim @own().plan == old @own().plan or any heard in packet { @own().plan == heard.plan }
 
@@ -78,9 +94,21 @@ pub fn Robot.hear(edit self, packet: [Frozen<Heartbeat>], now: Duration) {
           == if other < author { newer(held, packet[other]) } else { held }
     }
 
+    invariant @own() == Heartbeat { ..start.own(), plan: @own().plan }
+    invariant every other, watch in start.watches {
+      if other < author and is_news(old self, other, packet[other].value) {
+        is_renewed(old self, other, packet[other].value, @watches[other], now)
+      } else {
+        @watches[other] == watch
+      }
+    }
+
     if author == @id or heard.sequence <= @tally.heartbeats[author].sequence { continue }
     has_restarted = @is_news_of_restart(author, heard.value)
     @watches[author].renew(now, has_restarted, @settings.timeout_step)
+
+    // This step keeps the search for the second invariant short.
+    prove is_renewed(old self, author, heard.value, @watches[author], now)
     @tally.put(author, heard)
     if term_of(heard.plan) > term_of(@own().plan) {
       @publish(Heartbeat { ..@own(), plan: heard.plan })
@@ -90,8 +118,10 @@ pub fn Robot.hear(edit self, packet: [Frozen<Heartbeat>], now: Duration) {
 
 // Is called once in each heartbeat period, and returns the packet to broadcast.
 pub fn Robot.beat(edit self, now: Duration) -> Packet {
-  claim @id == old @id and @watches.size == old @watches.size
   claim result == @tally.heartbeats
+  claim @own().sequence == old @own().sequence + 1  // So the others take it as news.
+  claim @own().restarts == old @own().restarts and @own().started_at == old @own().started_at
+  claim moved_past_deadlines(old self, self, now)
   claim knows_the_same_of_others(old self, self)
   claim accused_the_late(old self, @own(), now)
   claim @own().vote == old @own().vote or term_of(@own().vote) > term_of(old @own().vote)
@@ -117,13 +147,18 @@ pub fn Robot.beat(edit self, now: Duration) -> Packet {
 // Starts again from what it saved, which is its own heartbeat and its timeouts. A robot that
 // restarts accuses itself, so the restart counts against it even if nobody missed a heartbeat.
 pub fn Robot.restart(edit self, now: Duration) {
-  claim @id == old @id and @watches.size == old @watches.size
   claim @own().vote == old @own().vote and @own().plan == old @own().plan
   claim @own().accusations
     == (old @own().accusations).with_item_at(@id, old @own().accusations[@id] + 1)
   claim every author, each in @tally.heartbeats {
     author == @id or each.value == heartbeat.blank(@watches.size)
   }
+
+  claim @own().sequence == old @own().sequence
+  claim @own().restarts == old @own().restarts + 1 and @own().started_at == now
+
+  // It keeps its timeouts, and blames nobody for the time that it was down.
+  claim every other, watch in @watches { is_fresh(watch, (old @watches)[other].timeout, now) }
 
   var own = copy @own()
   own.restarts += 1
@@ -142,10 +177,10 @@ fn Robot.is_news_of_restart(self, author: RobotId, heard: Heartbeat) -> Bool {
 
 // Accusations only leave with a heartbeat, so it's enough to do this before hearing or sending one.
 fn Robot.accuse_the_late(edit self, now: Duration) {
-  claim @id == old @id and @watches.size == old @watches.size
   claim knows_the_same_of_others(old self, self)
   claim accused_the_late(old self, @own(), now)
-  claim @own().vote == old @own().vote and @own().plan == old @own().plan
+  claim moved_past_deadlines(old self, self, now)
+  claim @own() == Heartbeat { ..old @own(), accusations: @own().accusations }
 
   spec start = self
   blames_itself = @settings.when_cut_off is :accuse_self and not @hears_majority()
@@ -185,6 +220,45 @@ pub spec fn knows_the_same_of_others(before: Robot, after: Robot) -> Bool {
   every author, held in before.tally.heartbeats {
     author == before.id or after.tally.heartbeats.get(author) == held
   }
+}
+
+pub spec fn is_fresh(watch: Watch, timeout: Duration, now: Duration) -> Bool {
+  watch.timeout == timeout and watch.deadline == now + timeout and watch.state is :unheard
+}
+
+pub spec fn moved_past_deadlines(before: Robot, after: Robot, now: Duration) -> Bool {
+  every other, watch in before.watches {
+    after.watches.get(other) is some(moved)
+      and if other == before.id { moved == watch } else { is_expired(watch, moved, now) }
+  }
+}
+
+pub spec fn is_news(robot: Robot, author: Int, heard: Heartbeat) -> Bool {
+  author != robot.id
+    and robot.tally.heartbeats.get(author) is some(held)
+    and heard.sequence > held.sequence
+}
+
+// A new heartbeat starts a new timeout, which is a step longer if it shows up a mistake.
+pub spec fn is_renewed(
+  before: Robot,
+  author: Int,
+  heard: Heartbeat,
+  after: Watch,
+  now: Duration,
+) -> Bool {
+  watch = before.watches.get(author) else return false
+  held = before.tally.heartbeats.get(author) else return false
+  was_late = watch.state is :overdue or now > watch.deadline
+  ran_all_along = heard.restarts <= held.restarts or heard.started_at <= before.own().started_at
+  after.state is :on_time
+    and after.deadline == now + after.timeout
+    and after.timeout
+      == if was_late and ran_all_along {
+        watch.timeout + before.settings.timeout_step
+      } else {
+        watch.timeout
+      }
 }
 
 // The robot has made exactly one accusation for each deadline that had passed, and no others. Each

@@ -119,3 +119,16 @@ test "a robot that's set to accuse itself accuses the others while it hears a ma
   send(edit robots, 1, [], 15s)
   expect robots[1].own().accusations == [1, 2, 1]
 }
+
+test "a restart keeps a timeout that has grown, and starts it afresh" {
+  var robots = fleet_of(2)
+  send(edit robots, 0, [1], 6s)
+  robots[1].restart(100s)
+  expect robots[1].watches[0].timeout == 7s
+
+  send(edit robots, 1, [], 107s)
+  expect robots[1].own().accusations == [1, 1]
+
+  send(edit robots, 1, [], 107001ms)
+  expect robots[1].own().accusations == [2, 1]
+}

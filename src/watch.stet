@@ -25,17 +25,21 @@ pub spec fn deadlines_missed(watch: Watch, now: Duration) -> Int {
   if late_by <= 0 { 0 } else { 1 + (late_by - 1) / watch.timeout.micros() }
 }
 
+// The watch has moved on past the deadlines that were missed, with the same timeout.
+pub spec fn is_expired(before: Watch, after: Watch, now: Duration) -> Bool {
+  after.timeout == before.timeout
+    and after.deadline == before.deadline + before.timeout * deadlines_missed(before, now)
+    and after.state == if now > before.deadline { State.overdue } else { before.state }
+}
+
 // Returns how many deadlines have passed since the last call. Each one starts another timeout, so
 // a robot that stays silent goes on missing them. A heartbeat right at its deadline is on time.
 pub fn Watch.expire(edit self, now: Duration) -> Size {
   claim result == deadlines_missed(old self, now)
-  claim (result > 0) == (now > old @deadline)
-  claim @deadline == old @deadline + @timeout * result
+  claim is_expired(old self, self, now)
 
   // No deadline is left to be counted a second time.
   claim if old @deadline >= 0s { deadlines_missed(self, now) == 0 }
-  claim @timeout == old @timeout
-  claim @state == if result > 0 { State.overdue } else { old @state }
 
   if now <= @deadline { return 0 }
   missed = (now.micros() - @deadline.micros()).ceil_div(@timeout.micros())
