@@ -4,7 +4,7 @@
 part proofs/fleet
 
 import ./heartbeat { Candidacy, Heartbeat, Packet, RobotId }
-import ./robot { Robot, Settings }
+import ./robot { Robot, Settings, accused_the_late }
 
 pub type PacketId = Size
 
@@ -61,7 +61,8 @@ spec fn is_backed(said: Heartbeat, own: Heartbeat, votes: [Candidacy], wins: [Ca
 }
 
 pub fn Fleet.new(size: Size, settings: Settings) -> Fleet {
-  claim result.robots.size == size
+  claim result.robots.size == size and result.wins.is_empty()
+  claim every robot in result.robots { robot.settings == settings }
 
   Fleet {
     robots: List.filled_by(size, id => Robot.new(id, size, settings)),
@@ -72,6 +73,9 @@ pub fn Fleet.new(size: Size, settings: Settings) -> Fleet {
 // Has a robot broadcast. Its packet can be delivered until it's discarded.
 pub fn Fleet.beat(edit self, id: RobotId, now: Duration) -> PacketId {
   require id < @robots.size
+
+  claim only_changed(old @robots, @robots, id)
+  claim accused_the_late((old @robots)[id], @robots[id].own(), now)
 
   spec before = self
   followed = @robots[id].own().plan
@@ -98,13 +102,27 @@ pub fn Fleet.beat(edit self, id: RobotId, now: Duration) -> PacketId {
 pub fn Fleet.deliver(edit self, packet: PacketId, receiver: RobotId, now: Duration) {
   require receiver < @robots.size, @packets.has(packet)
 
+  claim only_changed(old @robots, @robots, receiver)
+  claim accused_the_late((old @robots)[receiver], @robots[receiver].own(), now)
+
   @robots[receiver].hear(@packets[packet], now)
 }
 
-pub fn Fleet.discard(edit self, packet: PacketId) { _ = @packets.swap_remove(packet) }
+pub fn Fleet.discard(edit self, packet: PacketId) {
+  claim @robots == old @robots
+
+  _ = @packets.swap_remove(packet)
+}
 
 pub fn Fleet.restart(edit self, id: RobotId, now: Duration) {
   require id < @robots.size
+
+  claim only_changed(old @robots, @robots, id)
+
+  // It counts once against the robot that restarted, and not against any other.
+  claim every accused in 0..@robots.size {
+    made_against(@robots, accused) == made_against(old @robots, accused) + Int(accused == id)
+  }
 
   @robots[id].restart(now)
 }
@@ -113,7 +131,18 @@ pub fn Fleet.restart(edit self, id: RobotId, now: Duration) {
 pub fn Fleet.accusations_against(self, accused: RobotId) -> Int {
   require accused < @robots.size
 
+  claim result == made_against(@robots, accused)
+
   @robots.sum(accuser => accuser.own().accusations[accused])
+}
+
+pub spec fn made_against(robots: [Robot], accused: Int) -> Int {
+  robots.sum(accuser => accuser.own().accusations.get(accused) else 0)
+}
+
+pub spec fn only_changed(before: [Robot], after: [Robot], id: Int) -> Bool {
+  after.size == before.size
+    and every other, robot in before { other == id or after[other] == robot }
 }
 
 pub proof fn one_winner_in_a_term(fleet: Fleet, first: Candidacy, second: Candidacy) {
@@ -137,6 +166,5 @@ pub proof fn plans_have_a_majority(fleet: Fleet, id: RobotId) {
 pub proof fn counts_are_never_inflated(fleet: Fleet, id: RobotId, accused: RobotId) {
   require id < fleet.robots.size, accused < fleet.robots.size
 
-  claim fleet.robots[id].tally.counts[accused]
-    <= fleet.robots.sum(accuser => accuser.own().accusations.get(accused) else 0)
+  claim fleet.robots[id].tally.counts[accused] <= made_against(fleet.robots, accused)
 }

@@ -85,6 +85,12 @@ pub fn Robot.hear(edit self, packet: [Frozen<Heartbeat>], now: Duration) {
   claim @own().vote == old @own().vote
   claim @own().plan == old @own().plan or any heard in packet { @own().plan == heard.plan }
 
+  // It never goes back to an older plan, or passes over a newer one.
+  claim term_of(@own().plan) >= term_of(old @own().plan)
+  claim every author, heard in packet {
+    if is_news(old self, author, heard.value) { term_of(@own().plan) >= term_of(heard.plan) }
+  }
+
   @accuse_the_late(now)
   spec start = self
   for author, heard in packet {
@@ -124,10 +130,13 @@ pub fn Robot.beat(edit self, now: Duration) -> Packet {
   claim moved_past_deadlines(old self, self, now)
   claim knows_the_same_of_others(old self, self)
   claim accused_the_late(old self, @own(), now)
-  claim @own().vote == old @own().vote or term_of(@own().vote) > term_of(old @own().vote)
+  claim @own().vote == old @own().vote
+    or (term_of(@own().vote) > term_of(old @own().vote) and @own().vote?.candidate == @preferred())
   claim @own().plan == old @own().plan
     or (@own().plan is some(plan)
       and plan.candidate == @id
+      and @preferred() == @id
+      and plan.term > term_of(old @own().plan)
       and 2 * (old @tally).heartbeats.count(each => each.vote == plan) > @watches.size)
 
   @accuse_the_late(now)
