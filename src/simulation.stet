@@ -1,6 +1,6 @@
 // Runs a scenario in simulated time. The same scenario and seed always give the same run.
 import random
-import ./fleet { Fleet, PacketId }
+import ./fleet { Fleet, PacketId, made_against }
 import ./heartbeat { RobotId }
 import ./history { History }
 import ./network { Network }
@@ -27,6 +27,7 @@ type Simulation {
   steps: Heap<Step> = Heap(),
   scheduled: Size = 0,
 }
+  claim @is_running.size == @fleet.robots.size
 
 pub fn run(scenario: Scenario) -> Outcome {
   var simulation = Simulation.new(scenario)
@@ -61,6 +62,20 @@ fn Simulation.new(scenario: Scenario) -> Simulation {
 }
 
 fn Simulation.perform(edit self, scenario: Scenario, action: Action, now: Duration) {
+  // A robot runs until it crashes, and is then down until it restarts.
+  claim @is_running == match change_in(scenario, action) {
+    some(:crash(id)) => (old @is_running).with_item_at(id, false)
+    some(:restart(id)) => (old @is_running).with_item_at(id, true)
+    else => old @is_running
+  }
+
+  // A robot that's down doesn't hear, accuse, vote or beat.
+  claim every id, robot in @fleet.robots { @is_running[id] or robot == (old @fleet).robots[id] }
+
+  claim if change_in(scenario, action) is some(:restart(id)) {
+    made_against(@fleet.robots, id) == made_against((old @fleet).robots, id) + 1
+  }
+
   match action {
     :change(event) => @apply(scenario.events[event].change, now)
     :beat(id) => {
@@ -73,6 +88,10 @@ fn Simulation.perform(edit self, scenario: Scenario, action: Action, now: Durati
     }
     :discard(packet) => @fleet.discard(packet)
   }
+}
+
+spec fn change_in(scenario: Scenario, action: Action) -> Change? {
+  if action is :change(event) { scenario.events.get(event)?.change } else { none }
 }
 
 fn Simulation.apply(edit self, change: Change, now: Duration) {

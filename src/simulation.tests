@@ -186,3 +186,37 @@ test "a restart at the very start doesn't excuse a later mistake" {
   outcome = simulate_text("robots a b\nrestart a\nat 20s link a -> b\nduration 1m")
   expect outcome.fleet.robots[1].watches[0].timeout == 10s
 }
+
+test "a robot that's down hears nothing and accuses nobody" {
+  outcome = simulate_text("robots a b c\nlink b -> a\ncrash a\nduration 1m")
+  expect outcome.fleet.robots[0] == simulate_text("robots a b c\ncrash a").fleet.robots[0]
+  expect outcome.fleet.robots[0].own() == heartbeat.blank(3)
+  expect outcome.fleet.robots[0].tally.counts == [0, 0, 0]
+}
+
+// The robots beat at every millisecond from 0, and a's packets take 10 of them to reach b.
+fn last_heard_by_b(lines: Str) -> Size {
+  outcome =
+    simulate_text("robots a b\nheartbeat 1ms\nduration 50ms\nlink a -> b delay 10ms\n{lines}")
+  outcome.fleet.robots[1].tally.heartbeats[0].sequence
+}
+
+test "a packet in the water outlasts its link and its sender, but not its receiver" {
+  expect last_heard_by_b("") == 40
+  expect last_heard_by_b("at 20ms cut a -> b") == 20
+  expect last_heard_by_b("at 20ms crash a") == 20
+  expect last_heard_by_b("at 20ms crash b") == 10
+}
+
+test "a packet that reaches a robot while it's down isn't kept for it" {
+  lines = "at 1ms cut a -> b\nat 5ms crash b"
+  expect last_heard_by_b("{lines}\nat 10ms restart b") == 1
+  expect last_heard_by_b("{lines}\nat 11ms restart b") == 0
+}
+
+test "events at the same time happen in the order of their lines, and none at the end" {
+  expect last_heard_by_b("at 20ms crash a\nat 20ms restart a") == 40
+  expect last_heard_by_b("at 20ms restart a\nat 20ms crash a") == 20
+  expect last_heard_by_b("at 20ms crash a\nat 30ms crash a") == 20
+  expect last_heard_by_b("at 50ms restart b") == 40
+}
