@@ -1,8 +1,9 @@
 // What the charts need to know about a run.
 import ./fleet { Fleet }
 import ./heartbeat { Candidacy, RobotId }
-import ./stability { Stance }
-import ./timeline { Span, Timeline }
+import ./robot { Robot }
+import ./stability { Stance, is_stable }
+import ./timeline { Span, Timeline, changed_at }
 
 // The counts are sampled at the end of each of this many equal parts of the run.
 pub const sample_count = 360
@@ -17,6 +18,23 @@ pub type History {
   pub readonly wins: List<Win> = [],
   pub readonly samples: List<List<Int>> = [],  // The accusations so far against each robot.
 }
+  claim @preferences.size == @stances.size
+  // The charts always end with the way that things stand.
+  claim every id, stance in @stances { @preferences[id].latest().value == stance?.preferred }
+  claim if @leadership.latest().value is some(plan) {
+    is_stable(@stances, plan)
+  } else {
+    every plan: Candidacy { not is_stable(@stances, plan) }
+  }
+
+// The robot's real preference and plan, or none if it's down.
+pub spec fn is_stance_of(stance: Stance?, robot: Robot, is_running: Bool) -> Bool {
+  if stance is some(held) {
+    is_running and held.preferred == robot.preferred() and held.plan == robot.own().plan
+  } else {
+    not is_running
+  }
+}
 
 pub fn History.new(fleet_size: Size, duration: Duration) -> History {
   History {
@@ -29,6 +47,15 @@ pub fn History.new(fleet_size: Size, duration: Duration) -> History {
 
 // Is called after anything happens to a robot.
 pub fn History.observe(edit self, fleet: Fleet, id: RobotId, is_running: Bool, now: Duration) {
+  claim @stances == (old @stances).with_item_at(id, @stances[id])
+  claim is_stance_of(@stances[id], fleet.robots[id], is_running)
+
+  // A change is charted from the time that it happens.
+  claim @leadership == old @leadership or changed_at(old @leadership, @leadership, now)
+  claim every other, before in old @preferences {
+    @preferences[other] == before or changed_at(before, @preferences[other], now)
+  }
+
   for candidacy in fleet.wins[@wins.size..] { @wins.push(Win { at: now, candidacy }) }
 
   robot = fleet.robots[id]

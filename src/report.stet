@@ -93,7 +93,7 @@ pub fn verdict(scenario: Scenario, outcome: Outcome) -> Text {
 }
 
 fn ending(scenario: Scenario, outcome: Outcome) -> Text {
-  if outcome.history.leadership.spans.last()?.value is some(plan) {
+  if outcome.history.leadership.latest().value is some(plan) {
     return "At the end, {scenario.names[plan.candidate]} leads in term {plan.term}."
   }
 

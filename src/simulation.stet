@@ -2,7 +2,7 @@
 import random
 import ./fleet { Fleet, PacketId, made_against }
 import ./heartbeat { RobotId }
-import ./history { History }
+import ./history { History, is_stance_of }
 import ./network { Network }
 import ./scenario { Change, Scenario }
 
@@ -27,7 +27,11 @@ type Simulation {
   steps: Heap<Step> = Heap(),
   scheduled: Size = 0,
 }
-  claim @is_running.size == @fleet.robots.size
+  claim @is_running.size == @fleet.robots.size and @history.stances.size == @fleet.robots.size
+  // Nothing happens to a robot without the history seeing it.
+  claim every id, robot in @fleet.robots {
+    is_stance_of(@history.stances[id], robot, @is_running[id])
+  }
 
 pub fn run(scenario: Scenario) -> Outcome {
   var simulation = Simulation.new(scenario)
@@ -42,10 +46,21 @@ pub fn run(scenario: Scenario) -> Outcome {
 
 fn Simulation.new(scenario: Scenario) -> Simulation {
   size = scenario.names.size
+  fleet = Fleet.new(size, scenario.settings)
+  var history = History.new(size, scenario.duration)
+  for id in 0..size {
+    invariant history.stances.size == size
+    invariant every seen in 0..id {
+      is_stance_of(history.stances[seen], fleet.robots[seen], true)
+    }
+
+    history.observe(fleet, id, is_running: true, now: 0s)
+  }
+
   var simulation = Simulation {
-    fleet: Fleet.new(size, scenario.settings),
+    fleet,
     network: Network.new(size, scenario.seed),
-    history: History.new(size, scenario.duration),
+    history,
     is_running: List.filled(size, true),
   }
 
@@ -55,7 +70,6 @@ fn Simulation.new(scenario: Scenario) -> Simulation {
   var rng = random.new(scenario.seed)
   for id in 0..size {
     simulation.schedule(rng.below(scenario.heartbeat.ms()) * 1ms, :beat(id))
-    simulation.observe(id, 0s)
   }
 
   simulation
@@ -84,7 +98,7 @@ fn Simulation.perform(edit self, scenario: Scenario, action: Action, now: Durati
     }
     :arrive(packet, receiver) => if @is_running[receiver] {
       @fleet.deliver(packet, receiver, now)
-      @observe(receiver, now)
+      @history.observe(@fleet, receiver, @is_running[receiver], now)
     }
     :discard(packet) => @fleet.discard(packet)
   }
@@ -100,19 +114,19 @@ fn Simulation.apply(edit self, change: Change, now: Duration) {
     :cut(routes) => for route in routes { @network.set(route, none) }
     :crash(id) => {
       @is_running[id] = false
-      @observe(id, now)
+      @history.observe(@fleet, id, @is_running[id], now)
     }
     :restart(id) => {
       @is_running[id] = true
       @fleet.restart(id, now)
-      @observe(id, now)
+      @history.observe(@fleet, id, @is_running[id], now)
     }
   }
 }
 
 fn Simulation.broadcast(edit self, sender: RobotId, now: Duration) {
   packet = @fleet.beat(sender, now)
-  @observe(sender, now)
+  @history.observe(@fleet, sender, @is_running[sender], now)
 
   var longest_delay = 0s
   for arrival in @network.broadcast(sender) {
@@ -126,8 +140,4 @@ fn Simulation.broadcast(edit self, sender: RobotId, now: Duration) {
 fn Simulation.schedule(edit self, at: Duration, action: Action) {
   @steps.push(Step { at, order: @scheduled, action }, is_earlier)
   @scheduled += 1
-}
-
-fn Simulation.observe(edit self, id: RobotId, now: Duration) {
-  @history.observe(@fleet, id, @is_running[id], now)
 }
