@@ -1,0 +1,141 @@
+// Compares a run's history with a plain replay, which looks at every robot in every millisecond.
+import random
+import ./heartbeat { Packet }
+import ./network { Network }
+import ./parser
+import ./scenario { Change, Scenario }
+import ./simulation
+
+const run_ms = 360  // So there's one sample for each millisecond.
+
+// Everything happens within a few milliseconds of everything else, so ties are common.
+fn busy_scenario(seed: Int) -> Scenario {
+  var rng = random.new(seed)
+  size = rng.between(2, 5)
+  var text = """
+    robots {List.filled_by(size, id => "r{id}").join(" ")}
+    duration {run_ms}ms
+    heartbeat {rng.between(1, 4)}ms
+    timeout {rng.between(1, 12)}ms
+    when-cut-off {if rng.chance(0.5) { "accuse-self" } else { "accuse-others" }}
+    seed {seed}
+    link * -> * delay 0ms..4ms loss 20% echo 20%
+
+    """
+  for _ in 0..rng.below(20) {
+    id = rng.below(size)
+    change = match rng.below(7) {
+      0 => "crash r{id}"
+      1 | 2 => "restart r{id}"
+      3 => "cut r{id} -> *"
+      4 => "cut * -> r{id}"
+      else => "link r{id} <-> * delay 1ms..{rng.between(1, 15)}ms"
+    }
+
+    text += "at {rng.below(38) * 10}ms {change}\n"
+  }
+
+  parser.parse(text)
+}
+
+type Job = change(Change) | beat(RobotId) | arrive(Packet, RobotId)
+
+type Replay {
+  robots: List<Robot>,
+  is_up: List<Bool>,
+  network: Network,
+  jobs: List<List<Job>>,  // By millisecond.
+  wins: List<Win> = [],
+}
+
+fn Replay.new(scenario: Scenario) -> Replay {
+  size = scenario.names.size
+  var replay = Replay {
+    robots: List.filled_by(size, id => Robot.new(id, size, scenario.settings)),
+    is_up: List.filled(size, true),
+    network: Network.new(size, scenario.seed),
+    jobs: List.filled(run_ms, List<Job>()),
+  }
+
+  for event in scenario.events { replay.add(event.at, :change(event.change)) }
+  var rng = random.new(scenario.seed)
+  for id in 0..size {
+    replay.add(rng.below(scenario.heartbeat.ms()) * 1ms, :beat(id))
+  }
+
+  replay
+}
+
+fn Replay.add(edit self, at: Duration, take job: Job) {
+  if at.ms() < run_ms { @jobs[at.ms()].push(job) }
+}
+
+fn Replay.run_millisecond(edit self, now: Duration, period: Duration) {
+  while not @jobs[now.ms()].is_empty() {
+    match @jobs[now.ms()].remove(0) {
+      :change(:link(routes, quality)) => for route in routes { @network.set(route, quality) }
+      :change(:cut(routes)) => for route in routes { @network.set(route, none) }
+      :change(:crash(id)) => @is_up[id] = false
+      :change(:restart(id)) => {
+        @is_up[id] = true
+        @robots[id].restart(now)
+      }
+      :arrive(packet, id) => if @is_up[id] { @robots[id].hear(packet, now) }
+      :beat(id) => {
+        if @is_up[id] { @beat(id, now) }
+        @add(now + period, :beat(id))
+      }
+    }
+  }
+}
+
+fn Replay.beat(edit self, id: RobotId, now: Duration) {
+  packet = @robots[id].beat(now)
+  if packet[id].plan is some(plan) and not @wins.any(win => win.candidacy == plan) {
+    @wins.push(Win { at: now, candidacy: plan })
+  }
+
+  for arrival in @network.broadcast(id) {
+    @add(now + arrival.delay, :arrive(packet, arrival.receiver))
+  }
+}
+
+fn Replay.preference(self, id: RobotId) -> RobotId? {
+  if @is_up[id] { @robots[id].preferred() } else { none }
+}
+
+fn Replay.stable_plan(self) -> Candidacy? {
+  @wins.map(win => win.candidacy).first_where(plan => {
+    behind =
+      @robots.filter(each => @preference(each.id) == plan.candidate and each.own().plan == plan)
+    behind.any(each => each.id == plan.candidate) and behind.size > @robots.size - behind.size
+  })
+}
+
+test "at every millisecond, the history shows what a plain replay does" (seed: Int) {
+  scenario = busy_scenario(seed)
+  outcome = simulation.run(scenario)
+  record = outcome.history
+  periods = record.stable_periods()
+
+  var replay = Replay.new(scenario)
+  for ms in 0..run_ms {
+    now = ms * 1ms
+    replay.run_millisecond(now, scenario.heartbeat)
+    expect record.leadership.span_at(now).value == replay.stable_plan()
+    expect periods.first_where(period => period.from <= now < period.to)?.value
+      == replay.stable_plan()
+    for id in 0..scenario.names.size {
+      expect record.preferences[id].span_at(now).value == replay.preference(id)
+      expect record.samples[ms][id] == replay.robots.sum(each => each.own().accusations[id])
+    }
+  }
+
+  expect record.wins == replay.wins
+  expect outcome.fleet.robots == replay.robots
+}
+
+test "those runs gain and lose their leaders many times" {
+  runs = List.filled_by(20, seed => simulation.run(busy_scenario(seed)).history)
+  expect runs.sum(record => record.stable_periods().size) >= 40
+}
