@@ -2,41 +2,9 @@
 import random
 import ./heartbeat { Packet }
 import ./network { Network }
-import ./parser
+import ./samples { busy_scenario, run_ms }
 import ./scenario { Change, Scenario }
 import ./simulation
-
-const run_ms = 360  // So there's one sample for each millisecond.
-
-// Everything happens within a few milliseconds of everything else, so ties are common.
-fn busy_scenario(seed: Int) -> Scenario {
-  var rng = random.new(seed)
-  size = rng.between(2, 5)
-  var text = """
-    robots {List.filled_by(size, id => "r{id}").join(" ")}
-    duration {run_ms}ms
-    heartbeat {rng.between(1, 4)}ms
-    timeout {rng.between(1, 12)}ms
-    when-cut-off {if rng.chance(0.5) { "accuse-self" } else { "accuse-others" }}
-    seed {seed}
-    link * -> * delay 0ms..4ms loss 20% echo 20%
-
-    """
-  for _ in 0..rng.below(20) {
-    id = rng.below(size)
-    change = match rng.below(7) {
-      0 => "crash r{id}"
-      1 | 2 => "restart r{id}"
-      3 => "cut r{id} -> *"
-      4 => "cut * -> r{id}"
-      else => "link r{id} <-> * delay 1ms..{rng.between(1, 15)}ms"
-    }
-
-    text += "at {rng.below(38) * 10}ms {change}\n"
-  }
-
-  parser.parse(text)
-}
 
 type Job = change(Change) | beat(RobotId) | arrive(Packet, RobotId)
 

@@ -1,4 +1,5 @@
 import ./parser
+import ./samples { busy_scenario, eventful, run_ms }
 
 fn report_for(text: Str) -> Text {
   scenario = parser.parse(text)
@@ -15,4 +16,95 @@ test "the report says why there's no leader at the end" {
 
 test "events that never happened are pointed out" {
   expect report_for("robots a\nat 10m crash a").contains("The run ends before 1 of")
+}
+
+test "the tables and the verdict of an eventful run" {
+  // The periods add up to 279.947s, which is 77.76% of the run.
+  expect report_for(eventful).cut_text("Terms won\n").1 == """
+      term  leader  plan issued
+         1  ada        0:07.405
+         2  bo         1:13.040
+         3  cy         3:07.148
+
+    Stable periods
+      term  leader      from        to    length
+         1  ada     0:07.905      1:00  0:52.095
+         2  bo      1:13.540      3:00  1:46.460
+         3  cy      3:07.648  5:09.040  2:01.392
+
+    At the end
+      robot  accusations  restarts  hears  prefers  follows
+      ada             29         1      3  bo       term 3
+      bo               1         1      1  bo       term 3
+      cy               7         0      3  bo       term 3
+      di              44         0      -  (down)   -
+
+    Leadership was stable for 77.7% of the run.
+    At the end, a majority prefers bo, which hears too few robots to collect their votes.
+
+    """
+}
+
+// The rows of one of a report's tables, with one space between their words.
+fn rows_under(report: Str, title: Str) -> List<Text> {
+  if report.contains("\n{title}: none\n") { return [] }
+  rest = report.cut_text("\n{title}\n").1 else panic("the report has no such table")
+  rest.cut_text("\n\n").0.lines()[1..].map(line => line.words().list().join(" "))
+}
+
+test "each robot's row says how that robot ended" (seed: Int) {
+  scenario = busy_scenario(seed)
+  outcome = simulation.run(scenario)
+  events = scenario.events.filter(event => event.at < scenario.duration).map(event => event.change)
+  fleet = outcome.fleet.robots
+
+  expect rows_under(render(scenario, outcome), "At the end") == fleet.map(robot => {
+    id = robot.id
+    accusations = fleet.sum(accuser => accuser.own().accusations[id])
+    start = "r{id} {accusations} {events.count(change => change == :restart(id))}"
+    if events.last_where(change => change == :crash(id) or change == :restart(id)) == :crash(id) {
+      return "{start} - (down) -"
+    }
+
+    heard = fleet.count(other => other.id == id or robot.watches[other.id].state is :on_time)
+    follows = if robot.own().plan is some(plan) { "term {plan.term}" } else { "no plan" }
+    "{start} {heard} r{robot.preferred()} {follows}"
+  })
+}
+
+test "the terms, periods and share match the history, a millisecond at a time" (seed: Int) {
+  scenario = busy_scenario(seed)
+  outcome = simulation.run(scenario)
+  report = render(scenario, outcome)
+  expect rows_under(report, "Terms won") == outcome.history.wins.map(
+    win => "{win.candidacy.term} r{win.candidacy.candidate} {clock(win.at)}"
+  )
+
+  plans = List.filled_by(run_ms, ms => outcome.history.leadership.span_at(ms * 1ms).value)
+  var periods = List<Text>(), from = 0s
+  for stretch in plans.chunks_by(plan => plan) {
+    length = stretch.size * 1ms
+    if stretch[0] is some(plan) {
+      periods.push(
+        "{plan.term} r{plan.candidate} {clock(from)} {clock(from + length)} {clock(length)}"
+      )
+    }
+
+    from += length
+  }
+
+  expect rows_under(report, "Stable periods") == periods
+
+  tenths = 1000 * plans.count(plan => plan is not none) / run_ms
+  expect report.contains("stable for {(F64(tenths) / 10.0).to_fixed(1)}% of the run")
+  if plans[run_ms - 1] is some(plan) {
+    expect report.ends_with("At the end, r{plan.candidate} leads in term {plan.term}.\n")
+  } else {
+    expect not report.contains(" leads ")
+  }
+}
+
+test "exactly half of the fleet isn't called a majority" {
+  split = "robots a b c d\nlink a <-> b\nlink c <-> d\nduration 1m"
+  expect report_for(split).ends_with("no running majority prefers the same robot.\n")
 }
