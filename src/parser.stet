@@ -21,8 +21,12 @@ type Draft {
   seed: Int = 1,
   events: List<Event> = [],
 }
+  claim @names.is_sorted()
 
 pub fn parse(text: Str) -> Scenario {
+  // Robots break ties by id, so this is what makes that a tie-break by name.
+  claim if succeeds { result.names.size >= 1 and result.names.is_sorted() }
+
   var draft = Draft {}
   for index, line in text.trim_prefix("\u{feff}").lines() {
     words = line.cut('#').0.words().list()

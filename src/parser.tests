@@ -12,6 +12,15 @@ test "names are sorted, and the timeouts follow the heartbeat unless they're giv
   expect given.seed == -7 and given.settings == Settings { timeout: 1500ms, timeout_step: 1m }
 }
 
+test "names are compared byte by byte" {
+  expect parse("robots r2 r_ r10 r r-").names == ["r", "r-", "r10", "r2", "r_"]
+}
+
+test "by default a cut-off robot accuses the others, and one time is a fixed delay" {
+  expect parse("robots a\nwhen-cut-off accuse-others") == parse("\u{feff}robots a")
+  expect parse("robots a b\nlink a -> b delay 2s") == parse("robots a b\nlink a -> b delay 2s..2s")
+}
+
 test "events are in order of time, and then of their lines" {
   events = parse("""
     robots a b c

@@ -10,3 +10,14 @@ code=0
 echo 'robots a a' | "$PROGRAM" - 2> err || code=$?
 test "$code" = 2
 grep -qF 'line 1: two robots are named' err
+
+code=0
+"$PROGRAM" ring --seed x 2> err || code=$?
+test "$code" = 2
+
+if [ -w /dev/full ]; then
+  code=0
+  "$PROGRAM" ring > /dev/full 2> err || code=$?
+  test "$code" = 3
+  grep -qF 'the output is incomplete' err
+fi
