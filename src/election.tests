@@ -41,3 +41,7 @@ test "a robot that no longer prefers itself doesn't use its majority" {
   mine = bid(1, 0)
   expect next_move(0, 1, true, voted([mine, mine, mine])) == :wait
 }
+
+test "a candidate stands again once a voter has gone on to a later term" {
+  expect next_move(0, 0, true, voted([bid(1, 0), bid(3, 1), none])) == :vote(bid(4, 0))
+}

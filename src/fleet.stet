@@ -11,7 +11,7 @@ pub type PacketId = Size
 pub type Fleet {
   pub readonly robots: List<Robot>,
   pub readonly wins: List<Candidacy> = [],  // Every plan that has been issued, in order.
-  packets: Map<PacketId, Packet> = Map(),
+  pub readonly packets: Map<PacketId, Packet> = Map(),
   next_packet: PacketId = 0,
   // Every vote that each robot has ever cast, by id.
   votes_cast: ProofOnly<List<List<Candidacy>>>,

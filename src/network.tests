@@ -28,3 +28,28 @@ test "delays cover the link's range, and stay inside it" {
   delays = thousand_broadcasts(Quality { min_delay: 5ms, max_delay: 7ms }).map(each => each.delay)
   expect Set.of(delays) == Set.of([5ms, 6ms, 7ms])
 }
+
+test "an echo is as likely as the link says, among the packets that aren't lost" {
+  expect 1450 <= thousand_broadcasts(Quality { echo: 0.5 }).size <= 1550
+  expect 680 <= thousand_broadcasts(Quality { loss: 0.5, echo: 0.5 }).size <= 820
+}
+
+// The delays of twenty packets on one route, when these routes are linked.
+fn delays_on(route: Route, linked: [Route], seed: Int) -> List<Duration> {
+  var network = Network.new(3, seed), delays = List<Duration>()
+  for each in linked { network.set(each, Quality { max_delay: 1m }) }
+  for _ in 0..20 {
+    for arrival in network.broadcast(route.from) {
+      if arrival.receiver == route.to { delays.push(arrival.delay) }
+    }
+  }
+
+  delays
+}
+
+test "each link has its own luck, which the seed changes and other links don't" {
+  routes = [forward, Route { from: 0, to: 2 }, Route { from: 2, to: 1 }, Route { from: 1, to: 0 }]
+  expect Set.of(routes.map(route => delays_on(route, routes, 1))).size == 4
+  expect delays_on(forward, routes, 2) != delays_on(forward, routes, 1)
+  expect routes.all(route => delays_on(route, [route], 1) == delays_on(route, routes, 1))
+}

@@ -132,3 +132,11 @@ test "a restart keeps a timeout that has grown, and starts it afresh" {
   send(edit robots, 1, [], 107001ms)
   expect robots[1].own().accusations == [2, 1]
 }
+
+test "a restart that's already known doesn't excuse a later mistake" {
+  var robots = fleet_of(2)
+  robots[0].restart(1s)
+  send(edit robots, 0, [1], 2s)
+  send(edit robots, 0, [1], 8s)
+  expect robots[1].watches[0].timeout == 7s
+}

@@ -220,3 +220,7 @@ test "events at the same time happen in the order of their lines, and none at th
   expect last_heard_by_b("at 20ms crash a\nat 30ms crash a") == 20
   expect last_heard_by_b("at 50ms restart b") == 40
 }
+
+test "packets that have arrived are let go, so a long run doesn't fill memory" {
+  expect simulate_text("robots a b c\nlink * -> *\ncut c -> *").fleet.packets.size <= 2
+}
