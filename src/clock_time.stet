@@ -15,4 +15,5 @@ pub fn clock(time: Duration) -> Text {
 
 test "times read as on a clock" {
   expect [0s, 7250ms, 750s, 65m].map(clock) == ["0:00", "0:07.250", "12:30", "1:05:00"]
+  expect [59m + 59s, 1h, 26h + 59m + 59s + 5ms].map(clock) == ["59:59", "1:00:00", "26:59:59.005"]
 }

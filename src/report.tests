@@ -108,3 +108,11 @@ test "exactly half of the fleet isn't called a majority" {
   split = "robots a b c d\nlink a <-> b\nlink c <-> d\nduration 1m"
   expect report_for(split).ends_with("no running majority prefers the same robot.\n")
 }
+
+test "the report begins with what was run, and then its charts" {
+  scenario = parser.parse("{eventful}\nseed 7")
+  outcome = simulation.run(scenario)
+  charts = text_chart.render(scenario.names, outcome.history)
+  expect render(scenario, outcome)
+    .starts_with("4 robots for 6:00, with seed 7\n\n{charts}\nTerms won")
+}

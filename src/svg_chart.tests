@@ -82,3 +82,22 @@ test "changes too quick to draw are never drawn as stable leadership" {
       .map(bar => copy bar.cut_last('=').1 else "")
     == [`"#909090"><title>0:00 to 0:12: changing`, `"#e4e4e4"><title>0:12 to 2:00:00: none`]
 }
+
+// The words of the labels that have this attribute, in the order that they're drawn.
+fn labels(picture: Str, attribute: Str) -> List<Text> {
+  elements(picture, "text")
+    .filter(text => text.contains(attribute))
+    .map(text => copy text.cut('>').1 else "")
+}
+
+test "the lanes, the lines and both axes have the right labels" {
+  picture = picture_of(eventful)
+  expect labels(picture, `x="-24.00"`) == ["ada", "bo", "cy", "di"]
+  expect labels(picture, `x="920.00"`) == ["di", "ada", "cy", "bo"]  // The most accused is on top.
+  expect labels(picture, `x="-8.00"`) == ["0", "1", "10"]
+  expect labels(picture, `"middle"`) == List.filled_by(11, tick => clock(tick * 36s))
+
+  swatches = elements(picture, "rect").filter(rect => rect.contains(`width="10"`))
+  expect swatches.map(rect => copy rect.cut_last('=').1 else "")
+    == [0, 1, 2, 3, 3, 0, 2, 1].map(id => "\"{palette[id]}\"")
+}
