@@ -36,7 +36,8 @@ linked to every other, ten minutes take about 2 seconds for 100 robots, and a mi
 
 ## What each robot does
 - **Relays.** Once a period it broadcasts its own heartbeat, along with the latest that it has of
-  each other robot. A heartbeat holds its author's accusation totals, vote and plan.
+  each other robot. A heartbeat holds its author's accusation totals, vote and plan, and says how
+  often and when it last restarted.
 - **Accuses.** It accuses a robot once for each timeout that passes with no new heartbeat from it. If
   that robot turns out to have been running all along, its timeout grows by a step. A robot that
   restarts accuses itself once.
@@ -76,24 +77,40 @@ others, and they keep a leader.
 ## What's proved, and what's tested
 These are proved for a fleet of any size, however packets are lost, repeated, delayed or reordered,
 and whenever robots restart. They assume that robots follow the rules, that packets aren't
-corrupted, and that a robot's own vote and accusations survive a restart.
+corrupted, and that a robot's own heartbeat and timeouts survive a restart.
 - At most one robot wins any numbered term, and no robot votes for two candidates in one.
-- A robot only follows a plan whose leader had the votes of a majority in that term.
-- A robot prefers the lowest count that it knows, and a tie goes to the first in the fleet's list.
-  That the list is in order of name is only tested.
+- A robot only follows a plan whose leader had the votes of a majority in that term. It only votes
+  for the robot that it prefers, and never goes back to an older plan.
+- A robot prefers the lowest count that it knows, and a tie goes to the first in the fleet's list,
+  which is in order of name.
 - A count is the sum of each accuser's latest known total, and is never more than the accusations
   that were really made, so no accusation counts twice.
-- A robot accuses another only when that one's deadline has passed, and by default always does so
-  the next time that it hears or sends a packet. A restart adds one to its own count.
-- Given each robot's preference and plan, a plan is called stable exactly when it fits the
-  definition above. Gathering those facts and charting them is only tested.
+- When a robot hears or sends a packet, it makes exactly one accusation for each deadline that has
+  been missed since it last did so or restarted, and no others. Each is against the robot that
+  missed it, or under `accuse-self`, against itself if it's cut off. Only a newer heartbeat meets a
+  deadline.
+- A restart adds exactly one to that robot's count, and nothing to any other's.
+- A timeout grows by one step when a late heartbeat shows a mistake, as NOTES.md defines one.
+  Nothing else changes it, not even a restart.
+
+These are proved of each step of a simulation:
+- A robot is down from its crash until its restart, and meanwhile it doesn't hear, accuse, vote or
+  beat.
+- The record that the charts are drawn from ends with each running robot's real preference, and with
+  a stable plan exactly when one fits the definition above. Recording a change leaves the time
+  before it alone.
 
 These are only tested:
 - That a leader is elected at all. On random maps of links that lose nothing, one settles in
   whenever a majority can all reach each other. By default that also needs each robot that they
   hear to hear them.
-- That the best-heard robot ends up leading, that each missed deadline is exactly one accusation,
-  and that timeouts grow after mistakes and not after restarts.
-- The scenario reader, the simulated links, the reports and the charts.
+- That the best-heard robot ends up leading.
+- That the simulation takes the right steps at the right times, delivers the packets, and records
+  the right times, wins and counts. Random scenarios are compared at every millisecond with a plain
+  replay, which uses the same robots and links.
+- That the report and the charts show what was recorded. The tables and the text charts of leaders
+  and preferences are tested on random scenarios, and the rest on examples.
+- The rest of the scenario reader, and the simulated links.
 
-Indexes and arithmetic that aren't proved safe are checked at run time.
+Indexes and arithmetic that aren't proved safe are checked at run time, and so is that changes are
+recorded in order of time. A failed check stops the program, and the proofs don't rule that out.
