@@ -110,7 +110,9 @@ pub fn Robot.hear(edit self, packet: [Frozen<Heartbeat>], now: Duration) {
     }
 
     if author == @id or heard.sequence <= @tally.heartbeats[author].sequence { continue }
-    has_restarted = @is_news_of_restart(author, heard.value)
+
+    // A restart only matters to a late heartbeat, and asking of each one slows a large run by 5%.
+    has_restarted = @watches[author].state is :overdue and @is_news_of_restart(author, heard.value)
     @watches[author].renew(now, has_restarted, @settings.timeout_step)
 
     // This step keeps the search for the second invariant short.
