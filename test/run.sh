@@ -21,3 +21,10 @@ if [ -w /dev/full ]; then
   test "$code" = 3
   grep -qF 'the output is incomplete' err
 fi
+
+cp ring kept
+code=0
+"$PROGRAM" - --svg ring < ring > out 2> err || code=$?
+cmp ring kept
+test "$code" = 2
+grep -qF 'would overwrite the scenario' err
