@@ -31,10 +31,14 @@ fn read_scenario(source: cli.FileOrDash) -> Scenario {
   }
 }
 
+// Input and output may well be the same terminal, so only a file is protected.
 fn check_output(options: Options) {
-  input = options.scenario.path() else return
+  input: Path = options.scenario.path() else "/dev/stdin"
   output = options.svg else return
-  is_same = io.is_same_file(input, output.path()) catch e { fail Failure.bad_input("{e}") }
+  is_same = (io.is_same_file(input, output.path()) and io.stat(input)?.kind == :file) catch e {
+    fail Failure.bad_input("{e}")
+  }
+
   if is_same { fail Failure.bad_input("--svg would overwrite the scenario") }
 }
 

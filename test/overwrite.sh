@@ -23,3 +23,5 @@ for input in 'plan' 'link' 'twin' '- < plan' '- < link' '- < twin' '- <> plan' '
   grep -qF '<svg' other
   grep -qF 'a leads in term 1' out
 done
+
+echo 'robots a' | "$PROGRAM" - --svg other > out
