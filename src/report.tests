@@ -116,3 +116,11 @@ test "the report begins with what was run, and then its charts" {
   expect render(scenario, outcome)
     .starts_with("4 robots for 6:00, with seed 7\n\n{charts}\nTerms won")
 }
+
+test "a majority that still follows its leader's plan isn't said to lack one" {
+  // Nobody hears that a has restarted, which makes a itself prefer b.
+  report = report_for("robots a b c\nlink * -> *\nat 55s cut a -> *\nat 56s restart a\nduration 1m")
+  expect rows_under(report, "At the end")
+    == ["a 1 1 3 b term 1", "b 0 0 3 a term 1", "c 0 0 3 a term 1"]
+  expect report.lines().last() == "At the end, a majority prefers a, which itself prefers b."
+}
