@@ -124,3 +124,54 @@ test "a majority that still follows its leader's plan isn't said to lack one" {
     == ["a 1 1 3 b term 1", "b 0 0 3 a term 1", "c 0 0 3 a term 1"]
   expect report.lines().last() == "At the end, a majority prefers a, which itself prefers b."
 }
+
+// Every last line that would be true of a run which ends with no stable leader.
+fn true_endings(outcome: Outcome) -> List<Text> {
+  fleet = outcome.fleet.robots
+  running = fleet.filter(robot => outcome.history.stances[robot.id] is not none)
+  var endings = List<Text>()
+  for robot in fleet {
+    backers = running.filter(each => each.preferred() == robot.id)
+    if 2 * backers.size <= fleet.size { continue }
+
+    start = "At the end, a majority prefers r{robot.id}"
+    if not running.has(robot) { return ["{start}, which is down."] }
+    if robot.preferred() != robot.id {
+      endings.push("{start}, which itself prefers r{robot.preferred()}.")
+    }
+
+    if 2 * robot.robots_heard() <= fleet.size {
+      endings.push("{start}, which hears too few robots to collect their votes.")
+    }
+
+    plans = backers.filter_map(each => each.own().plan).filter(plan => plan.candidate == robot.id)
+    if 2 * plans.size <= fleet.size {
+      endings.push("{start}, but isn't yet following a plan from it.")
+    }
+
+    if plans.any(plan => plan.term < heartbeat.term_of(robot.own().plan)) {
+      endings.push("{start}, but some still follow an old plan from it.")
+    }
+
+    return endings
+  }
+
+  ["At the end, no running majority prefers the same robot."]
+}
+
+// Some of these states are rare and brief, so each run is cut short just after each possible event.
+test "whenever a run ends with no leader, the reason that's given is true" {
+  var reasons = Set<Text>()
+  for seed in 0..100 {
+    for ms in 1..run_ms by 10 {
+      scenario = Scenario { ..busy_scenario(seed), duration: ms * 1ms }
+      outcome = simulation.run(scenario)
+      if outcome.history.leadership.latest().value is not none { continue }
+      reason = ending(scenario, outcome)
+      expect true_endings(outcome).has(reason)
+      reasons.add(reason.bytes.filter(byte => not byte.is_digit()).utf8_lossy())
+    }
+  }
+
+  expect reasons.size == 6  // Each kind of reason came up.
+}
