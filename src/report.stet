@@ -99,10 +99,15 @@ fn ending(scenario: Scenario, outcome: Outcome) -> Text {
 
   id = favorite(outcome) else return "At the end, no running majority prefers the same robot."
   start = "At the end, a majority prefers {scenario.names[id]}"
-  if outcome.history.stances[id] is none {
-    "{start}, which is down."
+  stances = outcome.history.stances
+  own = stances[id] else return "{start}, which is down."
+  followers = stances.count(stance => stance?.preferred == id and stance?.plan?.candidate == id)
+  if own.preferred != id {
+    "{start}, which itself prefers {scenario.names[own.preferred]}."
   } else if not outcome.fleet.robots[id].hears_majority() {
     "{start}, which hears too few robots to collect their votes."
+  } else if election.is_majority(followers, stances.size) {
+    "{start}, but some still follow an old plan from it."
   } else {
     "{start}, but isn't yet following a plan from it."
   }
