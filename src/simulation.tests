@@ -224,3 +224,12 @@ test "events at the same time happen in the order of their lines, and none at th
 test "packets that have arrived are let go, so a long run doesn't fill memory" {
   expect simulate_text("robots a b c\nlink * -> *\ncut c -> *").fleet.packets.size <= 2
 }
+
+test "a heartbeat that a robot had before it restarted doesn't bring a dead robot back" {
+  dead = "robots a b c d e\nlink * -> *\nat 1m crash a\nat 1m crash d\nat 1m crash e"
+  expect simulate_text("{dead}\nat 595s restart b").fleet.robots[1].robots_heard() == 2
+
+  // Here c relays a's last heartbeat only after b has accused a, which was no mistake.
+  outcome = simulate_text("{dead}\nat 119s cut c -> b\nat 2m restart b\nat 3m link c -> b")
+  expect outcome.fleet.robots[1].watches[0].timeout == 8s
+}
