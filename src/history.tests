@@ -1,16 +1,19 @@
 // Compares a run's history with a plain replay, which looks at every robot in every millisecond.
+// The replay also holds each robot's deadlines against a stopwatch.
 import random
 import ./heartbeat { Packet }
 import ./network { Network }
 import ./samples { busy_scenario, run_ms }
 import ./scenario { Change, Scenario }
 import ./simulation
+import ./stopwatch { Stopwatch }
 
 type Job = change(Change) | beat(RobotId) | arrive(Packet, RobotId)
 
 type Replay {
   robots: List<Robot>,
   is_up: List<Bool>,
+  stopwatches: List<List<Stopwatch>>,  // By robot, and then by the one that it waits for.
   network: Network,
   jobs: List<List<Job>>,  // By millisecond.
   wins: List<Win> = [],
@@ -21,6 +24,7 @@ fn Replay.new(scenario: Scenario) -> Replay {
   var replay = Replay {
     robots: List.filled_by(size, id => Robot.new(id, size, scenario.settings)),
     is_up: List.filled(size, true),
+    stopwatches: List.filled(size, List.filled(size, Stopwatch.new(scenario.settings))),
     network: Network.new(size, scenario.seed),
     jobs: List.filled(run_ms, List<Job>()),
   }
@@ -47,18 +51,42 @@ fn Replay.run_millisecond(edit self, now: Duration, period: Duration) {
       :change(:restart(id)) => {
         @is_up[id] = true
         @robots[id].restart(now)
+        for edit stopwatch in @stopwatches[id] { stopwatch.restart(now) }
+        @check_deadlines(id, now)
       }
-      :arrive(packet, id) => if @is_up[id] { @robots[id].hear(packet, now) }
+      :arrive(packet, id) => if @is_up[id] {
+        @robots[id].hear(packet, now)
+        for author, heard in packet { @stopwatches[id][author].hear(heard.value) }
+        @check_deadlines(id, now)
+      }
       :beat(id) => {
         if @is_up[id] { @beat(id, now) }
         @add(now + period, :beat(id))
       }
     }
   }
+
+  for id, is_up in @is_up {
+    if is_up {
+      for edit stopwatch in @stopwatches[id] { stopwatch.tick() }
+    }
+  }
+}
+
+// Is called whenever a robot has acted.
+fn Replay.check_deadlines(self, id: RobotId, now: Duration) {
+  for other, watch in @robots[id].watches {
+    if other == id { continue }
+    stopwatch = @stopwatches[id][other]
+    expect watch.timeout == stopwatch.timeout
+    expect watch.deadline - now == stopwatch.timeout - stopwatch.waited
+    expect (watch.state is :on_time) == stopwatch.is_heard
+  }
 }
 
 fn Replay.beat(edit self, id: RobotId, now: Duration) {
   packet = @robots[id].beat(now)
+  @check_deadlines(id, now)
   if packet[id].plan is some(plan) and not @wins.any(win => win.candidacy == plan) {
     @wins.push(Win { at: now, candidacy: plan })
   }
