@@ -34,9 +34,9 @@
   for those that pass just before it crashes or restarts. Under `accuse-self`, whether it's cut off
   is judged before it counts them, so the deadlines that cut it off still go against the others.
 - A timeout never shrinks, and has no upper limit.
-- A restart keeps a robot's own accusations, vote, plan and timeouts. It forgets what the others
-  said, so it may prefer the wrong robot until it hears a packet, and the first heartbeat that it
-  hears of each robot counts as new, however old that is.
+- A restart keeps a robot's own accusations, vote, plan and timeouts, and the number of the
+  newest heartbeat that it has heard from each robot. It forgets what the others said, so it may
+  prefer the wrong robot until it hears a packet.
 - A leader issues one plan in a term. A plan is just its term and its leader, with no waypoints.
 - A leader whose plan is still the newest it knows doesn't stand again, even after a restart or a
   spell out of favor. So one term can have several stable periods.

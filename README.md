@@ -77,7 +77,8 @@ others, and they keep a leader.
 ## What's proved, and what's tested
 These are proved for a fleet of any size, however packets are lost, repeated, delayed or reordered,
 and whenever robots restart. They assume that robots follow the rules, that packets aren't
-corrupted, and that a robot's own heartbeat and timeouts survive a restart.
+corrupted, and that a restart keeps a robot's own heartbeat, its timeouts, and the number of each
+other robot's newest heartbeat.
 - At most one robot wins any numbered term, and no robot votes for two candidates in one.
 - A robot only follows a plan whose leader had the votes of a majority in that term. It only votes
   for the robot that it prefers, and never goes back to an older plan.
@@ -87,8 +88,8 @@ corrupted, and that a robot's own heartbeat and timeouts survive a restart.
   that were really made, so no accusation counts twice.
 - When a robot hears or sends a packet, it makes exactly one accusation for each deadline that has
   been missed since it last did so or restarted, and no others. Each is against the robot that
-  missed it, or under `accuse-self`, against itself if it's cut off. Only a newer heartbeat meets a
-  deadline.
+  missed it, or under `accuse-self`, against itself if it's cut off. A heartbeat only meets a
+  deadline if it's newer than any that the robot has heard from its author, even before a restart.
 - A restart adds exactly one to that robot's count, and nothing to any other's.
 - A timeout grows by one step when a late heartbeat shows a mistake, as NOTES.md defines one.
   Nothing else changes it, not even a restart.

@@ -23,18 +23,25 @@ pub type Robot {
 }
   claim @id < @watches.size and @tally.heartbeats.size == @watches.size
   claim @watches[@id].state is :unheard  // So it doesn't count itself twice among those it hears.
+  claim every other, watch in @watches {
+    other == @id or watch.sequence >= @tally.heartbeats[other].sequence
+  }
   claim every method { @id == old @id and @settings == old @settings }
-  // No timeout ever shrinks.
+  // No timeout ever shrinks, and no heartbeat that it has heard can ever look new again.
   claim every method {
-    @watches.size == old @watches.size
-      and every other, watch in @watches { watch.timeout >= (old @watches)[other].timeout }
+    @watches.size == old @watches.size and every other, watch in old @watches {
+      @watches[other].timeout >= watch.timeout and @watches[other].sequence >= watch.sequence
+    }
   }
 
 pub fn Robot.new(id: RobotId, fleet_size: Size, settings: Settings) -> Robot {
   require id < fleet_size
 
   claim result.id == id and result.watches.size == fleet_size and result.settings == settings
-  claim every watch in result.watches { is_fresh(watch, settings.timeout, 0s) }
+  claim every watch in result.watches {
+    is_fresh(watch, settings.timeout, 0s) and watch.sequence == 0
+  }
+
   claim every each in result.tally.heartbeats { each.value == heartbeat.blank(fleet_size) }
 
   Robot {
@@ -71,9 +78,9 @@ pub fn Robot.hear(edit self, packet: [Frozen<Heartbeat>], now: Duration) {
     author == @id or @tally.heartbeats[author] == newer((old @tally).heartbeats[author], heard)
   }
 
-  // Only a newer heartbeat meets a deadline.
+  // A heartbeat only meets a deadline if it's newer than any before it, even across a restart.
   claim every author, heard in packet {
-    if is_news(old self, author, heard.value) {
+    if is_sign_of_life(old self, author, heard.value) {
       is_renewed(old self, author, heard.value, @watches[author], now)
     } else {
       author == @id or is_expired((old @watches)[author], @watches[author], now)
@@ -102,7 +109,7 @@ pub fn Robot.hear(edit self, packet: [Frozen<Heartbeat>], now: Duration) {
 
     invariant @own() == Heartbeat { ..start.own(), plan: @own().plan }
     invariant every other, watch in start.watches {
-      if other < author and is_news(old self, other, packet[other].value) {
+      if other < author and is_sign_of_life(old self, other, packet[other].value) {
         is_renewed(old self, other, packet[other].value, @watches[other], now)
       } else {
         @watches[other] == watch
@@ -111,12 +118,17 @@ pub fn Robot.hear(edit self, packet: [Frozen<Heartbeat>], now: Duration) {
 
     if author == @id or heard.sequence <= @tally.heartbeats[author].sequence { continue }
 
-    // A restart only matters to a late heartbeat, and asking of each one slows a large run by 5%.
-    has_restarted = @watches[author].state is :overdue and @is_news_of_restart(author, heard.value)
-    @watches[author].renew(now, has_restarted, @settings.timeout_step)
+    // After a restart it needs the counts in heartbeats that it had before, but they're not new.
+    if heard.sequence > @watches[author].sequence {
+      // A restart only matters to a late heartbeat, and asking of each one slows a large run by 5%.
+      has_restarted =
+        @watches[author].state is :overdue and @is_news_of_restart(author, heard.value)
+      @watches[author].renew(heard.sequence, now, has_restarted, @settings.timeout_step)
 
-    // This step keeps the search for the second invariant short.
-    prove is_renewed(old self, author, heard.value, @watches[author], now)
+      // This step keeps the search for the third invariant short.
+      prove is_renewed(old self, author, heard.value, @watches[author], now)
+    }
+
     @tally.put(author, heard)
     if term_of(heard.plan) > term_of(@own().plan) {
       @publish(Heartbeat { ..@own(), plan: heard.plan })
@@ -155,8 +167,8 @@ pub fn Robot.beat(edit self, now: Duration) -> Packet {
   @tally.heartbeats
 }
 
-// Starts again from what it saved, which is its own heartbeat and its timeouts. A robot that
-// restarts accuses itself, so the restart counts against it even if nobody missed a heartbeat.
+// Starts again from what it saved: its own heartbeat, its timeouts, and the number of each robot's
+// newest heartbeat. It accuses itself, so the restart counts even if nobody missed a heartbeat.
 pub fn Robot.restart(edit self, now: Duration) {
   claim @own().vote == old @own().vote and @own().plan == old @own().plan
   claim @own().accusations
@@ -169,7 +181,9 @@ pub fn Robot.restart(edit self, now: Duration) {
   claim @own().restarts == old @own().restarts + 1 and @own().started_at == now
 
   // It keeps its timeouts, and blames nobody for the time that it was down.
-  claim every other, watch in @watches { is_fresh(watch, (old @watches)[other].timeout, now) }
+  claim every other, watch in old @watches {
+    is_fresh(@watches[other], watch.timeout, now) and @watches[other].sequence == watch.sequence
+  }
 
   var own = copy @own()
   own.restarts += 1
@@ -177,7 +191,7 @@ pub fn Robot.restart(edit self, now: Duration) {
   own.accusations[@id] += 1
   @tally = Tally.new(@watches.size)
   @publish(own)
-  for edit watch in @watches { watch = Watch.new(watch.timeout, now) }
+  for edit watch in @watches { watch.restart(now) }
 }
 
 // Whether this heartbeat's author restarted while the robot was waiting for it. A robot forgets the
@@ -250,6 +264,12 @@ pub spec fn is_news(robot: Robot, author: Int, heard: Heartbeat) -> Bool {
     and heard.sequence > held.sequence
 }
 
+pub spec fn is_sign_of_life(robot: Robot, author: Int, heard: Heartbeat) -> Bool {
+  author != robot.id
+    and robot.watches.get(author) is some(watch)
+    and heard.sequence > watch.sequence
+}
+
 // A new heartbeat starts a new timeout, which is a step longer if it shows up a mistake.
 pub spec fn is_renewed(
   before: Robot,
@@ -263,6 +283,7 @@ pub spec fn is_renewed(
   was_late = watch.state is :overdue or now > watch.deadline
   ran_all_along = heard.restarts <= held.restarts or heard.started_at <= before.own().started_at
   after.state is :on_time
+    and after.sequence == heard.sequence
     and after.deadline == now + after.timeout
     and after.timeout
       == if was_late and ran_all_along {

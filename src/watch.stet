@@ -6,6 +6,7 @@ pub type Watch {
   pub readonly timeout: Interval,
   pub readonly deadline: Duration,
   pub readonly state: State = :unheard,
+  pub readonly sequence: Size = 0,  // Of the newest heartbeat so far. This outlasts a restart.
 }
 
 pub type State =
@@ -15,6 +16,12 @@ pub type State =
 
 pub fn Watch.new(timeout: Interval, now: Duration) -> Watch {
   Watch { timeout, deadline: now + timeout }
+}
+
+// Begins again after the watcher has restarted.
+pub fn Watch.restart(edit self, now: Duration) {
+  @deadline = now + @timeout
+  @state = :unheard
 }
 
 // How many of the deadline, and those that follow it a timeout apart, are before `now`.
@@ -28,6 +35,7 @@ pub spec fn deadlines_missed(watch: Watch, now: Duration) -> Int {
 // The watch has moved on past the deadlines that were missed, with the same timeout.
 pub spec fn is_expired(before: Watch, after: Watch, now: Duration) -> Bool {
   after.timeout == before.timeout
+    and after.sequence == before.sequence
     and after.deadline == before.deadline + before.timeout * deadlines_missed(before, now)
     and after.state == if now > before.deadline { State.overdue } else { before.state }
 }
@@ -50,12 +58,15 @@ pub fn Watch.expire(edit self, now: Duration) -> Size {
 
 // Notes a new heartbeat. If it's late, and its author hasn't restarted, then the author was running
 // all along, so the accusation was a mistake and the timeout grows by `step`.
-pub fn Watch.renew(edit self, now: Duration, has_restarted: Bool, step: Interval) {
+pub fn Watch.renew(edit self, sequence: Size, now: Duration, has_restarted: Bool, step: Interval) {
+  require sequence > @sequence
+
   claim @timeout
     == if old @state is :overdue and not has_restarted { old @timeout + step } else { old @timeout }
-  claim @deadline == now + @timeout and @state is :on_time
+  claim @deadline == now + @timeout and @state is :on_time and @sequence == sequence
 
   if @state is :overdue and not has_restarted { @timeout += step }
   @deadline = now + @timeout
   @state = :on_time
+  @sequence = sequence
 }

@@ -16,14 +16,14 @@ test "each timeout of silence is one missed deadline, however often it's checked
 
 test "only a mistake lengthens the timeout" {
   var watch = Watch.new(5s, 0s)
-  watch.renew(4s, has_restarted: false, step: 2s)
+  watch.renew(1, 4s, has_restarted: false, step: 2s)
   expect watch.timeout == 5s and watch.deadline == 9s
 
   expect watch.expire(20s) == 3
-  watch.renew(20s, has_restarted: false, step: 2s)
+  watch.renew(2, 20s, has_restarted: false, step: 2s)
   expect watch.timeout == 7s and watch.deadline == 27s
 
   expect watch.expire(30s) == 1
-  watch.renew(30s, has_restarted: true, step: 2s)
+  watch.renew(3, 30s, has_restarted: true, step: 2s)
   expect watch.timeout == 7s and watch.deadline == 37s
 }
