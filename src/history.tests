@@ -1,5 +1,5 @@
 // Compares a run's history with a plain replay, which looks at every robot in every millisecond.
-// The replay also holds each robot's deadlines against a stopwatch.
+// The replay also holds each robot's deadlines and accusations against a stopwatch.
 import random
 import ./heartbeat { Packet }
 import ./network { Network }
@@ -47,7 +47,10 @@ fn Replay.run_millisecond(edit self, now: Duration, period: Duration) {
     match @jobs[now.ms()].remove(0) {
       :change(:link(routes, quality)) => for route in routes { @network.set(route, quality) }
       :change(:cut(routes)) => for route in routes { @network.set(route, none) }
-      :change(:crash(id)) => @is_up[id] = false
+      :change(:crash(id)) => {
+        @is_up[id] = false
+        @check_accusations(id)
+      }
       :change(:restart(id)) => {
         @is_up[id] = true
         @robots[id].restart(now)
@@ -81,6 +84,19 @@ fn Replay.check_deadlines(self, id: RobotId, now: Duration) {
     expect watch.timeout == stopwatch.timeout
     expect watch.deadline - now == stopwatch.timeout - stopwatch.waited
     expect (watch.state is :on_time) == stopwatch.is_heard
+  }
+
+  @check_accusations(id)
+}
+
+// There's one for each deadline that passed while the robot was running, and one for each restart.
+fn Replay.check_accusations(self, id: RobotId) {
+  own = @robots[id].own()
+  var due = @stopwatches[id].map(stopwatch => stopwatch.missed)
+  due[id] = own.restarts
+  expect own.accusations.sum() == due.sum()
+  if @robots[id].settings.when_cut_off is :accuse_others {
+    expect own.accusations.map(count => Int(count)) == due
   }
 }
 

@@ -10,6 +10,7 @@ pub data Stopwatch {
   started_at: Duration = 0s,
   is_heard: Bool = false,
   is_late: Bool = false,
+  missed: Int = 0,
   seen: List<Heartbeat> = [],
 }
 
@@ -20,6 +21,7 @@ pub fn Stopwatch.new(settings: Settings) -> Stopwatch {
 // A millisecond ends, in which the robot was running.
 pub fn Stopwatch.tick(edit self) {
   if @waited == @timeout {
+    @missed += 1
     @waited = 0s
     @is_heard = false
     @is_late = true
@@ -40,5 +42,5 @@ pub fn Stopwatch.hear(edit self, heard: Heartbeat) {
 }
 
 pub fn Stopwatch.restart(edit self, now: Duration) {
-  self = Stopwatch { timeout: @timeout, step: @step, started_at: now, seen: @seen }
+  self = Stopwatch { timeout: @timeout, step: @step, started_at: now, missed: @missed, seen: @seen }
 }
