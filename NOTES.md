@@ -30,9 +30,9 @@
 - A heartbeat that arrives right at its deadline is on time. Only a newer heartbeat meets one.
 - An accusation was a mistake if the next new heartbeat shows no restart since the previous one. A
   restart that came no later than the accuser's own latest start doesn't count as one.
-- A robot counts missed deadlines when it next hears or sends a packet, so it never accuses anyone
-  for those that pass just before it crashes or restarts. Under `accuse-self`, whether it's cut off
-  is judged before it counts them, so the deadlines that cut it off still go against the others.
+- A robot counts missed deadlines when it next hears or sends a packet, crashes or restarts. Under
+  `accuse-self`, whether it's cut off is judged before it counts them, so the deadlines that cut it
+  off still go against the others.
 - A timeout never shrinks, and has no upper limit.
 - A restart keeps a robot's own accusations, vote, plan and timeouts, and the number of the
   newest heartbeat that it has heard from each robot. It forgets what the others said, so it may

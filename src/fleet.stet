@@ -4,7 +4,7 @@
 part proofs/fleet
 
 import ./heartbeat { Candidacy, Heartbeat, Packet, RobotId }
-import ./robot { Robot, Settings, accused_the_late }
+import ./robot { Robot, Settings, accusations_due, accused_the_late }
 
 pub type PacketId = Size
 
@@ -112,6 +112,19 @@ pub fn Fleet.discard(edit self, packet: PacketId) {
   claim @robots == old @robots
 
   _ = @packets.swap_remove(packet)
+}
+
+// Has a robot that's about to crash or restart count the deadlines that have passed.
+pub fn Fleet.stop(edit self, id: RobotId, now: Duration) {
+  require id < @robots.size
+
+  claim only_changed(old @robots, @robots, id)
+  claim every accused in 0..@robots.size {
+    made_against(@robots, accused)
+      == made_against(old @robots, accused) + accusations_due((old @robots)[id], accused, now)
+  }
+
+  @robots[id].accuse_the_late(now)
 }
 
 pub fn Fleet.restart(edit self, id: RobotId, now: Duration) {

@@ -48,10 +48,12 @@ fn Replay.run_millisecond(edit self, now: Duration, period: Duration) {
       :change(:link(routes, quality)) => for route in routes { @network.set(route, quality) }
       :change(:cut(routes)) => for route in routes { @network.set(route, none) }
       :change(:crash(id)) => {
+        if @is_up[id] { @robots[id].accuse_the_late(now) }
         @is_up[id] = false
         @check_accusations(id)
       }
       :change(:restart(id)) => {
+        if @is_up[id] { @robots[id].accuse_the_late(now) }
         @is_up[id] = true
         @robots[id].restart(now)
         for edit stopwatch in @stopwatches[id] { stopwatch.restart(now) }

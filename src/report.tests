@@ -159,18 +159,37 @@ fn true_endings(outcome: Outcome) -> List<Text> {
   ["At the end, no running majority prefers the same robot."]
 }
 
-// Some of these states are rare and brief, so each run is cut short just after each possible event.
+// r1 wins term 2 unheard. In the end r0 hears of that plan, but can't pass it on to its followers.
+const superseded = """
+  robots r0 r1 r2 r3 r4
+  link * -> *
+  duration 2m4s
+  at 1m restart r0
+  at 65s cut r1 -> *
+  at 2m cut r0 -> *
+  at 2m link r1 -> r0
+
+  """
+
 test "whenever a run ends with no leader, the reason that's given is true" {
-  var reasons = Set<Text>()
+  var runs: List<Scenario> = [
+    parser.parse(superseded + "restart r2\nrestart r3\nrestart r4\n".repeat(2)),
+  ]
+
+  // Some of these states are brief, so each run is cut short just after each possible event.
   for seed in 0..100 {
     for ms in 1..run_ms by 10 {
-      scenario = Scenario { ..busy_scenario(seed), duration: ms * 1ms }
-      outcome = simulation.run(scenario)
-      if outcome.history.leadership.latest().value is not none { continue }
-      reason = ending(scenario, outcome)
-      expect true_endings(outcome).has(reason)
-      reasons.add(reason.bytes.filter(byte => not byte.is_digit()).utf8_lossy())
+      runs.push(Scenario { ..busy_scenario(seed), duration: ms * 1ms })
     }
+  }
+
+  var reasons = Set<Text>()
+  for scenario in runs {
+    outcome = simulation.run(scenario)
+    if outcome.history.leadership.latest().value is not none { continue }
+    reason = ending(scenario, outcome)
+    expect true_endings(outcome).has(reason)
+    reasons.add(reason.bytes.filter(byte => not byte.is_digit()).utf8_lossy())
   }
 
   expect reasons.size == 6  // Each kind of reason came up.

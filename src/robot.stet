@@ -201,7 +201,8 @@ fn Robot.is_news_of_restart(self, author: RobotId, heard: Heartbeat) -> Bool {
 }
 
 // Accusations only leave with a heartbeat, so it's enough to do this before hearing or sending one.
-fn Robot.accuse_the_late(edit self, now: Duration) {
+// But a restart begins new deadlines, so a driver also has to call this whenever the robot stops.
+pub fn Robot.accuse_the_late(edit self, now: Duration) {
   claim knows_the_same_of_others(old self, self)
   claim accused_the_late(old self, @own(), now)
   claim moved_past_deadlines(old self, self, now)
@@ -293,19 +294,21 @@ pub spec fn is_renewed(
       }
 }
 
-// The robot has made exactly one accusation for each deadline that had passed, and no others. Each
-// is against the robot that missed it, unless this one is cut off and set to accuse itself.
+// The robot has made exactly one accusation for each deadline that had passed, and no others.
 pub spec fn accused_the_late(before: Robot, own: Heartbeat, now: Duration) -> Bool {
   own.accusations.size == before.watches.size and every accused, count in before.own().accusations {
-    own.accusations[accused]
-      == count
-        + if not takes_the_blame(before) {
-          missed_by(before, accused, now)
-        } else if accused == before.id {
-          missed_by_first(before, before.watches.size, now)
-        } else {
-          0
-        }
+    own.accusations[accused] == count + accusations_due(before, accused, now)
+  }
+}
+
+// Each is against the robot that missed it, unless this one is cut off and set to accuse itself.
+pub spec fn accusations_due(robot: Robot, accused: Int, now: Duration) -> Int {
+  if not takes_the_blame(robot) {
+    missed_by(robot, accused, now)
+  } else if accused == robot.id {
+    missed_by_first(robot, robot.watches.size, now)
+  } else {
+    0
   }
 }
 

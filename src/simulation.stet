@@ -1,9 +1,10 @@
 // Runs a scenario in simulated time. The same scenario and seed always give the same run.
 import random
 import ./fleet { Fleet, PacketId, made_against }
-import ./heartbeat { RobotId }
+import ./heartbeat { Heartbeat, RobotId }
 import ./history { History, is_stance_of }
 import ./network { Network }
+import ./robot { accusations_due, knows_the_same_of_others }
 import ./scenario { Change, Scenario }
 
 pub data Outcome { fleet: Fleet, history: History }
@@ -84,10 +85,27 @@ fn Simulation.perform(edit self, scenario: Scenario, action: Action, now: Durati
   }
 
   // A robot that's down doesn't hear, accuse, vote or beat.
-  claim every id, robot in @fleet.robots { @is_running[id] or robot == (old @fleet).robots[id] }
+  claim every id, robot in @fleet.robots {
+    (old @is_running)[id] or @is_running[id] or robot == (old @fleet).robots[id]
+  }
 
-  claim if change_in(scenario, action) is some(:restart(id)) {
-    made_against(@fleet.robots, id) == made_against((old @fleet).robots, id) + 1
+  // As it crashes, all that it does is count its deadlines.
+  claim if change_in(scenario, action) is some(:crash(id)) {
+    before = (old @fleet).robots[id]
+    own = @fleet.robots[id].own()
+    knows_the_same_of_others(before, @fleet.robots[id])
+      and own == Heartbeat { ..before.own(), accusations: own.accusations }
+  }
+
+  // No deadline is lost when a robot stops, none passes while it's down, and a restart counts once.
+  claim if change_in(scenario, action) is some(:crash(id) | :restart(id)) {
+    every accused in 0..@fleet.robots.size {
+      due = accusations_due((old @fleet).robots[id], accused, now)
+      made_against(@fleet.robots, accused)
+        == made_against((old @fleet).robots, accused)
+          + (if (old @is_running)[id] { due } else { 0 })
+          + Int(accused == id and @is_running[id])
+    }
   }
 
   match action {
@@ -113,10 +131,12 @@ fn Simulation.apply(edit self, change: Change, now: Duration) {
     :link(routes, quality) => for route in routes { @network.set(route, quality) }
     :cut(routes) => for route in routes { @network.set(route, none) }
     :crash(id) => {
+      if @is_running[id] { @fleet.stop(id, now) }
       @is_running[id] = false
       @history.observe(@fleet, id, @is_running[id], now)
     }
     :restart(id) => {
+      if @is_running[id] { @fleet.stop(id, now) }
       @is_running[id] = true
       @fleet.restart(id, now)
       @history.observe(@fleet, id, @is_running[id], now)
