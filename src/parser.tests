@@ -81,3 +81,15 @@ test "a damaged scenario is read or refused, without a panic" (position: u16, by
   text[Int(position) % text.size] = byte
   _ = complaint(text.utf8_lossy())
 }
+
+test "a scenario with more deadlines than can be counted is refused" {
+  names = List.filled_by(70, id => "r{id}").join(" ")
+  expect complaint("""
+    robots {names}
+    duration 36000y
+    heartbeat 3000y
+    timeout 1ms
+    when-cut-off accuse-self
+    """)
+    == "0: there are too many deadlines to count: shorten the duration or lengthen the timeout"
+}
