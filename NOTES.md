@@ -48,4 +48,6 @@
 - A packet that's already in the water still arrives if its link is cut or its sender crashes. One
   that reaches a robot that's down is lost. Crashing a robot that's down does nothing.
 - Times are whole milliseconds. Names are compared byte by byte, so `r10` comes before `r2`.
+- A scenario is refused if the number of robots, times the timeouts that fit in its duration, is
+  over 10^16, since a count could overflow.
 - The text charts have letters for 52 robots, and show any others as `#`.

@@ -2,7 +2,7 @@
 import time
 import ./heartbeat { RobotId }
 import ./robot { Blame, Settings }
-import ./scenario { Change, Event, Probability, Quality, Route, Scenario }
+import ./scenario { Change, Event, Probability, Quality, Route, Scenario, is_countable }
 import ./watch { Interval }
 
 pub data Error { line: Int?, message: Text }
@@ -38,12 +38,20 @@ pub fn parse(text: Str) -> Scenario {
     fail Error { line: none, message: "there's no `robots` line" }
   }
 
+  timeout = draft.timeout else (draft.heartbeat * 4)
+  if not is_countable(draft.names.size, draft.duration, timeout) {
+    fail Error {
+      line: none,
+      message: "there are too many deadlines to count: shorten the duration or lengthen the timeout",
+    }
+  }
+
   Scenario {
     names: draft.names,
     duration: draft.duration,
     heartbeat: draft.heartbeat,
     settings: Settings {
-      timeout: draft.timeout else (draft.heartbeat * 4),
+      timeout,
       timeout_step: draft.timeout_step else draft.heartbeat,
       when_cut_off: draft.when_cut_off,
     },

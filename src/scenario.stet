@@ -10,6 +10,12 @@ pub data Scenario {
   settings: Settings,
   seed: Int,
   events: List<Event>,  // In order of time, and then of their lines.
+} where is_countable(names.size, duration, settings.timeout)
+
+// A robot makes at most one accusation of each other in a timeout. This limit leaves room in a Size
+// for all of them to be against itself, along with its restarts.
+pub fn is_countable(fleet_size: Size, duration: Interval, timeout: Interval) -> Bool {
+  i128(fleet_size) * (duration / timeout) <= 10_000_000_000_000_000
 }
 
 pub data Event { at: Duration, change: Change }
