@@ -1,4 +1,5 @@
 import ./parser
+import ./samples { busy_scenario, run_ms }
 import ./timeline
 
 fn simulate_text(text: Str) -> Outcome { run(parser.parse(text)) }
@@ -152,6 +153,24 @@ test "on any map of sound links, a leader settles in if one can" (seed: Int, bla
     expect outcome.final_leader() is some(leader) and able.has(leader)
     expect outcome.history.stable_periods().last() is some(period) and period.from < 2m
   }
+}
+
+// The claims would allow robots that never vote again, so this checks that no past leaves them
+// stuck.
+test "after any trouble, the least accused leads once all are back in touch" (seed: Int) {
+  busy = busy_scenario(seed)
+  ids = List.filled_by(busy.names.size, id => id)
+  repairs = parser.parse("""
+    robots {busy.names.join(" ")}
+    at {run_ms}ms link * -> * delay 1ms
+    {busy.names.map(name => "at {run_ms}ms restart {name}").join("\n")}
+    """)
+  events = busy.events.filter(event => event.at < busy.duration) + repairs.events
+  outcome = run(Scenario { ..busy, duration: busy.duration + 100ms, events })
+
+  least_accused = ids.map(id => (outcome.fleet.accusations_against(id), id)).sorted()[0].1
+  expect outcome.final_leader() == least_accused
+  expect outcome.final_preferences().all(id => id == least_accused)
 }
 
 // b restarts at 1m, and doesn't hear a until 1m20s.
