@@ -6,14 +6,25 @@
   prefer it, and since no vote reaches it, nobody issues a new plan. By default the program follows
   the spec, and its report names the cause (examples/deaf.txt). The scenario line
   `when-cut-off accuse-self` mends it: a robot that can't hear a majority accuses itself in place of
-  the others. That departs from the spec's words, so it's off. Should it be the default?
+  the others. That departs from the spec's words, so it's off. Should it be the default? Even with
+  it, that example loses its leader for a moment with 43 of the first 50 seeds, and gets a different
+  one with 8.
 - **Should old accusations fade?** The spec doesn't say so, and they don't. So a leader that falls
   silent stays preferred until its count passes the next lowest, which takes longer the further
-  ahead it was.
+  ahead it was. In a fleet of three, if the other two have each been down for an hour, the leader's
+  crash leaves them with none for another hour.
 - **May robots compare their clocks?** They do in one place. A heartbeat says when its author last
   restarted, so that a robot which has just restarted can tell whether the other did so before it or
   after. The simulated clocks agree. If real ones differ, two restarts that are closer together than
   that difference may be taken in the wrong order, which adds or misses one step of one timeout.
+- **Should a heartbeat be too old to count?** None is, if it's newer than any that the robot has
+  heard. So a robot that comes back after a long absence takes the relayed last words of one that
+  died meanwhile as a sign of life, for one timeout. Refusing those needs clocks that agree, and an
+  age limit that a slow route could never reach.
+- **Should a robot have a timer for each deadline?** It has none, so it may notice a missed deadline
+  up to a heartbeat period late. Its preference, the charts and the report's `hears` column lag by
+  as much, and deadlines in that last stretch of the run aren't counted. Timers would end the lag,
+  and change most runs' times.
 
 ## Rules that must always hold
 1. At most one robot wins a majority in any numbered term, whatever is lost, repeated, delayed or
@@ -50,4 +61,6 @@
 - Times are whole milliseconds. Names are compared byte by byte, so `r10` comes before `r2`.
 - A scenario is refused if the number of robots, times the timeouts that fit in its duration, is
   over 10^16, since a count could overflow.
+- The picture draws a lone span to scale, so a gap that's much less than a pixel wide can't be seen.
+  The text chart marks it, and the table of stable periods has its times.
 - The text charts have letters for 52 robots, and show any others as `#`.

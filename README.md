@@ -31,8 +31,10 @@ New accusations against each robot (· none, █ 12)
 ```
 
 The same scenario and seed always give the same run. The exit code is 0 whether or not a leader
-emerges, 2 for a bad scenario or command line, and 3 if output couldn't be written. With every robot
-linked to every other, ten minutes take about 2 seconds for 100 robots, and a minute for 300.
+emerges, 2 for a bad scenario or command line, and 3 if output couldn't be written, except that a
+closed pipe ends it quietly with 141. With every robot linked to every other, ten minutes take about
+2 seconds for 100 robots, and a minute for 300. Memory grows with the square of the fleet, and is
+about 500 MB for 2,000 robots.
 
 ## What each robot does
 - **Relays.** Once a period it broadcasts its own heartbeat, along with the latest that it has of
@@ -72,7 +74,8 @@ The last four happen at the start, or later with a prefix such as `at 2m30s`. In
 A robot with a dead receiver is never accused, so it becomes everyone's favorite, but no vote can
 reach it and the fleet is left with no leader. examples/deaf.txt shows this. With
 `when-cut-off accuse-self`, a robot that can't hear a majority accuses itself in place of the
-others, and they keep a leader.
+others, so they can have a leader. It blames them until it finds that it's cut off, so there's
+usually a short gap first, and the leader may change.
 
 ## What's proved, and what's tested
 These are proved for a fleet of any size, however packets are lost, repeated, delayed or reordered,
@@ -105,13 +108,18 @@ These are proved of each step of a simulation:
 These are only tested:
 - That a leader is elected at all. On random maps of links that lose nothing, one settles in
   whenever a majority can all reach each other. By default that also needs each robot that they
-  hear to hear them.
+  hear to hear them. After random crashes, restarts and cuts, the least accused leads once every
+  robot is running and linked to every other.
 - That the best-heard robot ends up leading.
 - That the simulation takes the right steps at the right times, delivers the packets, and records
   the right times, wins and counts. Random scenarios are compared at every millisecond with a plain
-  replay, which uses the same robots and links.
+  replay, which uses the same robots and links. It also checks their deadlines, timeouts and
+  accusations against a separate model.
 - That the report and the charts show what was recorded. The tables and the text charts of leaders
-  and preferences are tested on random scenarios, and the rest on examples.
+  and preferences, and the reason that's given for having no leader, are tested on random scenarios,
+  and the rest on examples.
+- That no count overflows in a scenario that's accepted, and that `--svg` never overwrites the file
+  that the scenario is read from.
 - The rest of the scenario reader, and the simulated links.
 
 Indexes and arithmetic that aren't proved safe are checked at run time, and so is that changes are

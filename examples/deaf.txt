@@ -5,5 +5,5 @@ duration 10m
 link * -> * delay 300ms..900ms loss 10%
 at 3m cut * -> di
 
-# With this line, di blames itself for the silence, and the others keep their leader.
+# With this line, di blames itself for the silence, and the others soon have a leader again.
 # when-cut-off accuse-self

@@ -100,7 +100,7 @@ test "accusations stop once the timeouts have grown past the longest gap" {
   expect samples[0][0] > 0 and samples[0] == samples[359]
 }
 
-test "a deaf robot that accuses itself leaves the others their leader" (seed: Int) {
+test "a deaf robot that accuses itself leaves the others with a leader" (seed: Int) {
   outcome = simulate_text("""
     robots a b c
     link * -> *
