@@ -1,30 +1,7 @@
 # Notes
 
 ## Open questions
-- **What should happen when the best-heard robot can't hear?** A robot with a dead receiver is heard
-  by all, is never accused, and accuses everyone else. By the spec's rules the whole fleet comes to
-  prefer it, and since no vote reaches it, nobody issues a new plan. By default the program follows
-  the spec, and its report names the cause (examples/deaf.txt). The scenario line
-  `when-cut-off accuse-self` mends it: a robot that can't hear a majority accuses itself in place of
-  the others. That departs from the spec's words, so it's off. Should it be the default? Even with
-  it, that example loses its leader for a moment with 43 of the first 50 seeds, and gets a different
-  one with 8.
-- **Should old accusations fade?** The spec doesn't say so, and they don't. So a leader that falls
-  silent stays preferred until its count passes the next lowest, which takes longer the further
-  ahead it was. In a fleet of three, if the other two have each been down for an hour, the leader's
-  crash leaves them with none for another hour.
-- **May robots compare their clocks?** They do in one place. A heartbeat says when its author last
-  restarted, so that a robot which has just restarted can tell whether the other did so before it or
-  after. The simulated clocks agree. If real ones differ, two restarts that are closer together than
-  that difference may be taken in the wrong order, which adds or misses one step of one timeout.
-- **Should a heartbeat be too old to count?** None is, if it's newer than any that the robot has
-  heard. So a robot that comes back after a long absence takes the relayed last words of one that
-  died meanwhile as a sign of life, for one timeout. Refusing those needs clocks that agree, and an
-  age limit that a slow route could never reach.
-- **Should a robot have a timer for each deadline?** It has none, so it may notice a missed deadline
-  up to a heartbeat period late. Its preference, the charts and the report's `hears` column lag by
-  as much, and deadlines in that last stretch of the run aren't counted. Timers would end the lag,
-  and change most runs' times.
+None.
 
 ## Rules that must always hold
 1. At most one robot wins a majority in any numbered term, whatever is lost, repeated, delayed or
@@ -32,18 +9,37 @@
 2. No robot follows a plan unless a majority of the whole fleet voted for its leader in its term.
 3. A robot prefers the lowest accusation count it knows, breaking ties by name.
 4. One accusation counts once, however many routes carry it.
-5. A robot accuses another only for a missed deadline, and waits longer after each mistake.
-6. Every restart counts against the robot that restarted.
+5. A robot accuses another only for a missed deadline or, with both a margin and `accuse-self`, for
+   a heartbeat that says its author is cut off. It waits longer after each mistake, even if the
+   deadline was excused.
+6. Every restart counts against the robot that restarted, even above the ceiling.
 7. The charts show stable leadership only while a running majority is behind one running leader.
+8. Except by restarting, a robot never raises a count above its ceiling, and it never excuses an
+   accusation that fits. Its ceiling is the lowest count that it knows, plus the margin.
+9. A robot accuses at most once for one cut-off heartbeat, however often that reaches it.
+10. Without a margin there's no ceiling, nothing is excused, and no heartbeat says it's cut off.
 
 ## Other rules
 - Every robot is a candidate, and is watched by every other, even one that it has never heard.
 - A heartbeat that arrives right at its deadline is on time. Only a newer heartbeat meets one.
 - An accusation was a mistake if the next new heartbeat shows no restart since the previous one. A
   restart that came no later than the accuser's own latest start doesn't count as one.
-- A robot counts missed deadlines when it next hears or sends a packet, crashes or restarts. Under
-  `accuse-self`, whether it's cut off is judged before it counts them, so the deadlines that cut it
-  off still go against the others.
+- Robots compare clocks only to order two restarts, as above.
+- No heartbeat is too old to count. So a robot that comes back after a long absence takes the
+  relayed last words of one that died meanwhile as a sign of life, for one timeout.
+- Accusations never fade, since the fleet would forget who is best heard.
+- Deadlines have no timers. A robot counts missed ones when it next hears or sends a packet, crashes
+  or restarts, which may be up to a heartbeat period late. Under `accuse-self`, whether it's cut off
+  is judged before it counts them, so the deadlines that cut it off still go against the others.
+- A robot works out its ceiling once before it counts its deadlines, and so before it takes in the
+  packet that prompted it. It works out one more for all of that packet's cut-off heartbeats.
+- A ceiling rests on what one robot knows. Several that accuse at once may take the real count
+  higher, and so may one that's deaf, or has restarted and heard nothing yet.
+- A heartbeat says that its author is cut off if half or more of the whole fleet are overdue to it,
+  once it has counted its deadlines for that beat. After the author starts or restarts, nobody is
+  overdue to it until a deadline passes.
+- A cut-off heartbeat has one chance with each robot, in the first packet that brings it as news. If
+  the robot hears no majority after that packet, it's neither accused nor excused, then or later.
 - A timeout never shrinks, and has no upper limit.
 - A restart keeps a robot's own accusations, vote, plan and timeouts, and the number of the
   newest heartbeat that it has heard from each robot. It forgets what the others said, so it may
@@ -54,6 +50,9 @@
 - Votes and plans only change hands with heartbeats, so each hop can take a heartbeat period.
 - A leader that's running but unheard counts as stable until the majority stops preferring it.
 - The charts show the accusations that were really made, which may be more than any robot knows of.
+- The report's `excused` includes what a robot excused of itself, and before a restart.
+- Of two equally long times with no stable leader, the report gives the earlier. The start and the
+  end of the run count.
 - Events at the same time happen in the order of their lines, before any robot acts. Those at or
   after the end don't happen, and the report says how many there were.
 - A packet that's already in the water still arrives if its link is cut or its sender crashes. One
