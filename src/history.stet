@@ -83,6 +83,18 @@ pub fn History.stable_periods(self) -> List<Span<Candidacy>> {
   @leadership.spans.filter_map(span => Span { from: span.from, to: span.to, value: try span.value })
 }
 
+// The longest time with no stable leader, and of those the earliest.
+pub fn History.longest_gap(self) -> Span<Candidacy?> {
+  claim result.value is none and @leadership.spans.has(result)
+  claim every span in @leadership.spans {
+    span.value is not none or span.length() <= result.length()
+  }
+
+  gaps = @leadership.spans.filter(span => span.value is none)
+  gaps.max_by(gap => gap.length())
+    else panic("a run begins with no leader, since winning takes two beats")
+}
+
 // The time at which `done` of a run's equal `parts` are over.
 pub fn part_of(duration: Duration, done: Int, parts: Int) -> Duration {
   Int(i128(duration.micros()) * done / parts) * 1us

@@ -36,6 +36,8 @@ test "--svg saves a picture, and never over the scenario" with scenarios {
   with_tool(() => {
     expect run_command("trio --svg out.svg") == run_command("trio")
     expect scenarios.read_file("out.svg") is some(svg) and svg.contains("b leads in term 2")
+    expect scenarios.read_file("out.svg") is some(svg)
+      and svg.contains(">The longest time with no stable leader was 0:13.540, from 1:00.<")
     expect run_command("- --svg out.svg", input: trio) == run_command("trio")
     expect run_command("trio --svg ./trio") == refusal("--svg would overwrite the scenario")
     expect run_command("trio --svg missing/out.svg").exit_code == 3

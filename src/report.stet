@@ -89,7 +89,10 @@ pub fn verdict(scenario: Scenario, outcome: Outcome) -> Text {
   stable_ms = outcome.history.stable_periods().sum(period => period.length().ms())
   tenths = stable_ms * 1000 / scenario.duration.ms()
   share = "Leadership was stable for {tenths / 10}.{tenths % 10}% of the run."
-  "{share}\n{ending(scenario, outcome)}\n"
+  gap = outcome.history.longest_gap()
+  longest =
+    "The longest time with no stable leader was {clock(gap.length())}, from {clock(gap.from)}."
+  "{share}\n{longest}\n{ending(scenario, outcome)}\n"
 }
 
 fn ending(scenario: Scenario, outcome: Outcome) -> Text {

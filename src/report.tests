@@ -40,6 +40,7 @@ test "the tables and the verdict of an eventful run" {
       di              44         0      -  (down)   -
 
     Leadership was stable for 77.7% of the run.
+    The longest time with no stable leader was 0:50.960, from 5:09.040.
     At the end, a majority prefers bo, which hears too few robots to collect their votes.
 
     """
@@ -72,7 +73,9 @@ test "each robot's row says how that robot ended" (seed: Int) {
   })
 }
 
-test "the terms, periods and share match the history, a millisecond at a time" (seed: Int) {
+test "the terms, periods, share and longest gap match the history, a millisecond at a time" (
+  seed: Int,
+) {
   scenario = busy_scenario(seed)
   outcome = simulation.run(scenario)
   report = render(scenario, outcome)
@@ -81,19 +84,23 @@ test "the terms, periods and share match the history, a millisecond at a time" (
   )
 
   plans = List.filled_by(run_ms, ms => outcome.history.leadership.span_at(ms * 1ms).value)
-  var periods = List<Text>(), from = 0s
+  var periods = List<Text>(), from = 0s, longest_gap = 0s, gap_from = 0s
   for stretch in plans.chunks_by(plan => plan) {
     length = stretch.size * 1ms
     if stretch[0] is some(plan) {
       periods.push(
         "{plan.term} r{plan.candidate} {clock(from)} {clock(from + length)} {clock(length)}"
       )
+    } else if length > longest_gap {
+      longest_gap = length
+      gap_from = from
     }
 
     from += length
   }
 
   expect rows_under(report, "Stable periods") == periods
+  expect report.contains("no stable leader was {clock(longest_gap)}, from {clock(gap_from)}.\n")
 
   tenths = 1000 * plans.count(plan => plan is not none) / run_ms
   expect report.contains("stable for {(F64(tenths) / 10.0).to_fixed(1)}% of the run")
@@ -102,6 +109,17 @@ test "the terms, periods and share match the history, a millisecond at a time" (
   } else {
     expect not report.contains(" leads ")
   }
+}
+
+test "the longest gap may begin or end the run, and a tie goes to the earliest" {
+  // This is the quickest that a robot can win: it stands at 0ms, and issues its plan at 1ms.
+  lone = "robots a\nheartbeat 1ms\nduration 10ms\n"
+  expect report_for(lone).contains("was 0:00.001, from 0:00.\n")
+  expect report_for("{lone}at 9ms crash a").contains("was 0:00.001, from 0:00.\n")
+  expect report_for("{lone}at 8ms crash a").contains("was 0:00.002, from 0:00.008.\n")
+  expect report_for("{lone}at 3ms crash a\nat 5ms restart a\nat 8ms crash a")
+    .contains("was 0:00.002, from 0:00.003.\n")
+  expect report_for("{lone}crash a").contains("was 0:00.010, from 0:00.\n")
 }
 
 test "exactly half of the fleet isn't called a majority" {
