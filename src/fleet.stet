@@ -4,7 +4,7 @@
 part proofs/fleet
 
 import ./heartbeat { Candidacy, Heartbeat, Packet, RobotId }
-import ./robot { Robot, Settings, accusations_due, accused_the_late }
+import ./robot { Robot, Settings, accusations_allowed, accused_the_late }
 
 pub type PacketId = Size
 
@@ -75,7 +75,7 @@ pub fn Fleet.beat(edit self, id: RobotId, now: Duration) -> PacketId {
   require id < @robots.size
 
   claim only_changed(old @robots, @robots, id)
-  claim accused_the_late((old @robots)[id], @robots[id].own(), now)
+  claim accused_the_late((old @robots)[id], @robots[id], now)
 
   spec before = self
   followed = @robots[id].own().plan
@@ -103,7 +103,7 @@ pub fn Fleet.deliver(edit self, packet: PacketId, receiver: RobotId, now: Durati
   require receiver < @robots.size, @packets.has(packet)
 
   claim only_changed(old @robots, @robots, receiver)
-  claim accused_the_late((old @robots)[receiver], @robots[receiver].own(), now)
+  claim accused_the_late((old @robots)[receiver], @robots[receiver], now)
 
   @robots[receiver].hear(@packets[packet], now)
 }
@@ -119,9 +119,10 @@ pub fn Fleet.stop(edit self, id: RobotId, now: Duration) {
   require id < @robots.size
 
   claim only_changed(old @robots, @robots, id)
+  claim accused_the_late((old @robots)[id], @robots[id], now)
   claim every accused in 0..@robots.size {
     made_against(@robots, accused)
-      == made_against(old @robots, accused) + accusations_due((old @robots)[id], accused, now)
+      == made_against(old @robots, accused) + accusations_allowed((old @robots)[id], accused, now)
   }
 
   @robots[id].accuse_the_late(now)

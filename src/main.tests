@@ -27,6 +27,8 @@ test "a bad scenario is refused, with its line" with scenarios {
     expect run_command("-", input: "") == refusal("there's no `robots` line")
     expect run_command("-", input: "robots a\n\ncrash b")
       == refusal("line 3: no robot is named `b`")
+    expect run_command("-", input: "robots ada bo cy\naccusation-margin 0\n")
+      == refusal("line 2: expected a whole number from 1 to 1000000, not `0`")
     scenarios.write_file("binary", [u8(255)])
     expect run_command("binary") == refusal("the scenario isn't UTF-8")
   })

@@ -1,7 +1,7 @@
 // Reads a scenario file. README.md describes the format.
 import time
 import ./heartbeat { RobotId }
-import ./robot { Blame, Settings }
+import ./robot { Blame, Margin, Settings }
 import ./scenario { Change, Event, Probability, Quality, Route, Scenario, is_countable }
 import ./watch { Interval }
 
@@ -18,6 +18,7 @@ type Draft {
   timeout: Interval? = none,
   timeout_step: Interval? = none,
   when_cut_off: Blame = :accuse_others,
+  margin: Margin? = none,
   seed: Int = 1,
   events: List<Event> = [],
 }
@@ -54,6 +55,7 @@ pub fn parse(text: Str) -> Scenario {
       timeout,
       timeout_step: draft.timeout_step else draft.heartbeat,
       when_cut_off: draft.when_cut_off,
+      margin: draft.margin,
     },
     seed: draft.seed,
     events: draft.events.sorted_by(event => event.at),
@@ -80,6 +82,7 @@ fn Draft.read_setting(edit self, name: Str, values: [Str]) {
     "timeout" => @timeout = read_interval(only_value(name, values))
     "timeout-step" => @timeout_step = read_interval(only_value(name, values))
     "when-cut-off" => @when_cut_off = read_blame(only_value(name, values))
+    "accusation-margin" => @margin = read_margin(only_value(name, values))
     "seed" => @seed = read_seed(only_value(name, values))
     else => fail Mistake { message: "no line begins with `{name}`" }
   }
@@ -215,6 +218,11 @@ fn read_blame(word: Str) -> Blame {
     "accuse-self" => :accuse_self
     else => fail Mistake { message: "expected accuse-others or accuse-self, not `{word}`" }
   }
+}
+
+fn read_margin(word: Str) -> Margin {
+  if word.to_int() is some(number) and Margin.of(number) is some(margin) { return margin }
+  fail Mistake { message: "expected a whole number from 1 to 1000000, not `{word}`" }
 }
 
 fn read_seed(word: Str) -> Int {

@@ -93,3 +93,20 @@ test "a scenario with more deadlines than can be counted is refused" {
     """)
     == "0: there are too many deadlines to count: shorten the duration or lengthen the timeout"
 }
+
+test "a margin is one whole number from 1 to 1000000, and is given once at most" {
+  expect parse("robots a").settings.margin is none
+  expect parse("robots a\naccusation-margin 1").settings.margin == 1
+  expect parse("accusation-margin 1000000\nrobots a").settings.margin == 1_000_000
+
+  for word in ["0", "-1", "1000001", "99999999999999999999", "2.0", "1e3", "1_000", "4s", "none"] {
+    expect complaint("robots a\naccusation-margin {word}")
+      == "2: expected a whole number from 1 to 1000000, not `{word}`"
+  }
+
+  expect complaint("robots a\naccusation-margin{each("", " 1 2")}")
+    == "2: `accusation-margin` takes one value"
+  expect complaint("robots a\naccusation-margin 3\naccusation-margin 3")
+    == "3: `accusation-margin` is given twice"
+  expect complaint("robots a\nat 1m accusation-margin 3").starts_with("2: expected `link A -> B`")
+}

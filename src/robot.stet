@@ -9,7 +9,12 @@ pub data Settings {
   timeout: Interval,       // How long a robot waits for another's heartbeat at first.
   timeout_step: Interval,  // How much longer it waits after each mistake.
   when_cut_off: Blame = :accuse_others,
+  margin: Margin? = none,
 }
+
+// How far above the lowest count a robot will raise another. A dead leader's count then has only
+// that far to climb, however long the others were away.
+pub type Margin = Int where 1 <= it <= 1_000_000
 
 // Whom a robot that can't hear a majority accuses when a deadline passes. By accusing the others, a
 // robot with a dead receiver makes itself the fleet's favorite, though no vote can reach it.
@@ -20,8 +25,11 @@ pub type Robot {
   pub readonly settings: Settings,
   pub readonly tally: Tally,
   pub readonly watches: List<Watch>,  // By id. Its own is never used.
+  // The accusations that it has excused, by id. These are for the report, so no restart loses them.
+  pub readonly excused: List<Size>,
 }
   claim @id < @watches.size and @tally.heartbeats.size == @watches.size
+  claim @excused.size == @watches.size
   claim @watches[@id].state is :unheard  // So it doesn't count itself twice among those it hears.
   claim every other, watch in @watches {
     other == @id or watch.sequence >= @tally.heartbeats[other].sequence
@@ -43,12 +51,14 @@ pub fn Robot.new(id: RobotId, fleet_size: Size, settings: Settings) -> Robot {
   }
 
   claim every each in result.tally.heartbeats { each.value == heartbeat.blank(fleet_size) }
+  claim every count in result.excused { count == 0 }
 
   Robot {
     id,
     settings,
     tally: Tally.new(fleet_size),
     watches: List.filled(fleet_size, Watch.new(settings.timeout, 0s)),
+    excused: List.filled(fleet_size, 0),
   }
 }
 
@@ -87,7 +97,7 @@ pub fn Robot.hear(edit self, packet: [Frozen<Heartbeat>], now: Duration) {
     }
   }
 
-  claim accused_the_late(old self, @own(), now)
+  claim accused_the_late(old self, self, now)
   claim @own().restarts == old @own().restarts and @own().started_at == old @own().started_at
   claim @own().vote == old @own().vote
   claim @own().plan == old @own().plan or any heard in packet { @own().plan == heard.plan }
@@ -143,7 +153,7 @@ pub fn Robot.beat(edit self, now: Duration) -> Packet {
   claim @own().restarts == old @own().restarts and @own().started_at == old @own().started_at
   claim moved_past_deadlines(old self, self, now)
   claim knows_the_same_of_others(old self, self)
-  claim accused_the_late(old self, @own(), now)
+  claim accused_the_late(old self, self, now)
   claim @own().vote == old @own().vote
     or (term_of(@own().vote) > term_of(old @own().vote) and @own().vote?.candidate == @preferred())
   claim @own().plan == old @own().plan
@@ -177,6 +187,7 @@ pub fn Robot.restart(edit self, now: Duration) {
     author == @id or each.value == heartbeat.blank(@watches.size)
   }
 
+  claim @excused == old @excused
   claim @own().sequence == old @own().sequence
   claim @own().restarts == old @own().restarts + 1 and @own().started_at == now
 
@@ -204,35 +215,63 @@ fn Robot.is_news_of_restart(self, author: RobotId, heard: Heartbeat) -> Bool {
 // But a restart begins new deadlines, so a driver also has to call this whenever the robot stops.
 pub fn Robot.accuse_the_late(edit self, now: Duration) {
   claim knows_the_same_of_others(old self, self)
-  claim accused_the_late(old self, @own(), now)
+  claim accused_the_late(old self, self, now)
   claim moved_past_deadlines(old self, self, now)
   claim @own() == Heartbeat { ..old @own(), accusations: @own().accusations }
 
+  // No margin shields the favorite: if it falls silent, its count rises.
+  claim every favorite in 0..@watches.size {
+    if favorite == (old self).preferred()
+        and not takes_the_blame(old self)
+        and missed_by(old self, favorite, now) > 0 {
+      @tally.counts[favorite] > (old @tally).counts[favorite]
+    }
+  }
+
   spec start = self
   blames_itself = @settings.when_cut_off is :accuse_self and not @hears_majority()
+  ceiling = @ceiling()
   for other in 0..@watches.size {
     invariant every each in other..@watches.size { @watches[each] == start.watches[each] }
-    invariant every each, count in start.own().accusations {
+    invariant every each in 0..@watches.size {
       if blames_itself and each == @id {
-        @own().accusations[each] == count + missed_by_first(start, other, now)
+        is_settled(start, self, each, missed_by_first(start, other, now), ceiling)
       } else if not blames_itself and each < other {
-        @own().accusations[each] == count + missed_by(start, each, now)
+        is_settled(start, self, each, missed_by(start, each, now), ceiling)
       } else {
-        @own().accusations[each] == count
+        is_settled(start, self, each, 0, ceiling)
       }
     }
 
     if other == @id { continue }
     missed = @watches[other].expire(now)
     if missed > 0 {
-      @accuse(if blames_itself { @id } else { other }, missed)
+      @accuse(if blames_itself { @id } else { other }, missed, ceiling)
     }
   }
 }
 
-fn Robot.accuse(edit self, accused: RobotId, times: Size) {
+// The highest that it may now raise a count, if there's a margin.
+fn Robot.ceiling(self) -> Int? {
+  claim result == ceiling_of(self)
+
+  margin = try @settings.margin
+  @tally.counts[@preferred()] + margin
+}
+
+// Makes as many of these accusations as fit under the ceiling, and excuses the rest for good.
+fn Robot.accuse(edit self, accused: RobotId, times: Size, ceiling: Int?) {
+  made = if ceiling is some(highest) {
+    (highest - @tally.counts[accused]).clamp(0, times)
+  } else {
+    times
+  }
+
+  @excused[accused] += times - made
+  if made == 0 { return }
+
   var own = copy @own()
-  own.accusations[accused] += times
+  own.accusations[accused] += made
   @publish(own)
 }
 
@@ -294,11 +333,44 @@ pub spec fn is_renewed(
       }
 }
 
-// The robot has made exactly one accusation for each deadline that had passed, and no others.
-pub spec fn accused_the_late(before: Robot, own: Heartbeat, now: Duration) -> Bool {
-  own.accusations.size == before.watches.size and every accused, count in before.own().accusations {
-    own.accusations[accused] == count + accusations_due(before, accused, now)
+// The robot has made or excused exactly one accusation for each deadline that had passed, and no
+// others. All were held to the ceiling that it had beforehand.
+pub spec fn accused_the_late(before: Robot, after: Robot, now: Duration) -> Bool {
+  every accused in 0..before.watches.size {
+    is_settled(before, after, accused, accusations_due(before, accused, now), ceiling_of(before))
   }
+}
+
+// Of the accusations that were due against one robot, those that fit were made, and the rest
+// excused.
+pub spec fn is_settled(before: Robot, after: Robot, accused: Int, due: Int, ceiling: Int?) -> Bool {
+  made = that_fit(due, known_count(before, accused), ceiling)
+  made_by(after, accused) == made_by(before, accused) + made
+    and excused_by(after, accused) == excused_by(before, accused) + due - made
+}
+
+pub spec fn that_fit(due: Int, count: Int, ceiling: Int?) -> Int {
+  highest = ceiling else return due
+  if count + due <= highest { due } else if count < highest { highest - count } else { 0 }
+}
+
+pub spec fn ceiling_of(robot: Robot) -> Int? {
+  (try robot.tally.counts.min()) + (try robot.settings.margin)
+}
+
+pub spec fn known_count(robot: Robot, accused: Int) -> Int {
+  robot.tally.counts.get(accused) else 0
+}
+
+pub spec fn made_by(robot: Robot, accused: Int) -> Int {
+  robot.own().accusations.get(accused) else 0
+}
+
+pub spec fn excused_by(robot: Robot, accused: Int) -> Int { robot.excused.get(accused) else 0 }
+
+// How many accusations against one robot its deadlines call for, and its ceiling has room for.
+pub spec fn accusations_allowed(robot: Robot, accused: Int, now: Duration) -> Int {
+  that_fit(accusations_due(robot, accused, now), known_count(robot, accused), ceiling_of(robot))
 }
 
 // Each is against the robot that missed it, unless this one is cut off and set to accuse itself.

@@ -140,3 +140,60 @@ test "a restart that's already known doesn't excuse a later mistake" {
   send(edit robots, 0, [1], 8s)
   expect robots[1].watches[0].timeout == 7s
 }
+
+fn fleet_with_margin(
+  size: Size,
+  margin: Margin,
+  when_cut_off: Blame = :accuse_others,
+) -> List<Robot> {
+  List.filled_by(size, id => Robot.new(id, size, Settings { ..settings, margin, when_cut_off }))
+}
+
+test "accusations above the ceiling are excused, and aren't made once there's room" {
+  var robots = fleet_with_margin(2, 2)
+  send(edit robots, 1, [], 26s)
+  expect robots[1].own().accusations == [2, 0] and robots[1].excused == [3, 0]
+
+  // These restarts raise the lowest count to 2, and so the ceiling to 4.
+  for _ in 0..2 { robots[1].restart(26s) }
+  send(edit robots, 1, [], 32s)
+  expect robots[1].own().accusations == [3, 2] and robots[1].excused == [3, 0]
+}
+
+test "the ceiling is worked out once, though the first accusations raise the lowest count" {
+  var robots = fleet_with_margin(3, 1)
+  for _ in 0..3 { robots[2].restart(0s) }
+  robots[1].restart(0s)
+  send(edit robots, 1, [2], 1s)
+  expect robots[2].tally.counts == [0, 1, 3]
+
+  send(edit robots, 2, [], 7s)
+  expect robots[2].tally.counts == [1, 1, 3] and robots[2].excused == [0, 1, 0]
+}
+
+test "the others' accusations use up the room under the ceiling" {
+  var robots = fleet_with_margin(3, 1)
+  send(edit robots, 2, [1], 4s)
+  robots[2].restart(4s)
+  send(edit robots, 1, [2], 6s)
+  send(edit robots, 2, [], 10s)
+  expect robots[2].tally.counts == [1, 0, 1] and robots[2].excused == [1, 0, 0]
+}
+
+test "an excused deadline is still missed, and a restart counts above the ceiling" {
+  var robots = fleet_with_margin(2, 1)
+  for _ in 0..3 { robots[0].restart(0s) }
+  send(edit robots, 0, [1], 1s)
+  send(edit robots, 1, [], 7s)
+  expect robots[1].tally.counts == [3, 0] and robots[1].excused == [1, 0]
+  expect robots[1].robots_heard() == 1 and robots[1].watches[0].deadline == 11s
+
+  send(edit robots, 0, [1], 8s)
+  expect robots[1].watches[0].timeout == 7s
+}
+
+test "the accusations that a cut-off robot turns on itself share one ceiling" {
+  var robots = fleet_with_margin(3, 3, :accuse_self)
+  send(edit robots, 1, [], 11s)
+  expect robots[1].own().accusations == [0, 3, 0] and robots[1].excused == [0, 1, 0]
+}

@@ -4,7 +4,7 @@ import ./fleet { Fleet, PacketId, made_against }
 import ./heartbeat { Heartbeat, RobotId }
 import ./history { History, is_stance_of }
 import ./network { Network }
-import ./robot { accusations_due, knows_the_same_of_others }
+import ./robot { accusations_allowed, knows_the_same_of_others }
 import ./scenario { Change, Scenario }
 
 pub data Outcome { fleet: Fleet, history: History }
@@ -100,10 +100,10 @@ fn Simulation.perform(edit self, scenario: Scenario, action: Action, now: Durati
   // No deadline is lost when a robot stops, none passes while it's down, and a restart counts once.
   claim if change_in(scenario, action) is some(:crash(id) | :restart(id)) {
     every accused in 0..@fleet.robots.size {
-      due = accusations_due((old @fleet).robots[id], accused, now)
+      allowed = accusations_allowed((old @fleet).robots[id], accused, now)
       made_against(@fleet.robots, accused)
         == made_against((old @fleet).robots, accused)
-          + (if (old @is_running)[id] { due } else { 0 })
+          + (if (old @is_running)[id] { allowed } else { 0 })
           + Int(accused == id and @is_running[id])
     }
   }
