@@ -150,6 +150,13 @@ pub fn Fleet.accusations_against(self, accused: RobotId) -> Int {
   @robots.sum(accuser => accuser.own().accusations[accused])
 }
 
+// How many accusations against a robot have been excused, by anyone.
+pub fn Fleet.excused_against(self, accused: RobotId) -> Int {
+  require accused < @robots.size
+
+  @robots.sum(accuser => accuser.excused[accused])
+}
+
 pub spec fn made_against(robots: [Robot], accused: Int) -> Int {
   robots.sum(accuser => accuser.own().accusations.get(accused) else 0)
 }

@@ -50,13 +50,12 @@ fn stable_periods(scenario: Scenario, outcome: Outcome) -> Text {
 }
 
 fn robots(scenario: Scenario, outcome: Outcome) -> Text {
+  has_margin = scenario.settings.margin is not none
   var rows = List<List<Text>>()
   for id, robot in outcome.fleet.robots {
-    var row: List<Text> = [
-      scenario.names[id],
-      "{outcome.fleet.accusations_against(id)}",
-      "{robot.own().restarts}",
-    ]
+    var row: List<Text> = [scenario.names[id], "{outcome.fleet.accusations_against(id)}"]
+    if has_margin { row.push("{outcome.fleet.excused_against(id)}") }
+    row.push("{robot.own().restarts}")
     if outcome.history.stances[id] is some(stance) {
       row.push("{robot.robots_heard()}")
       row.push(scenario.names[stance.preferred])
@@ -68,8 +67,14 @@ fn robots(scenario: Scenario, outcome: Outcome) -> Text {
     rows.push(row)
   }
 
-  titles: List<Text> = ["robot", "accusations", "restarts", "hears", "prefers", "follows"]
-  section("At the end", titles, [:left, :right, :right, :right, :left, :left], rows)
+  var titles: List<Text> = ["robot", "accusations", "restarts", "hears", "prefers", "follows"]
+  var alignments: List<unicode.Align> = [:left, :right, :right, :right, :left, :left]
+  if has_margin {
+    titles.insert(2, "excused")
+    alignments.insert(2, :right)
+  }
+
+  section("At the end", titles, alignments, rows)
 }
 
 fn section(

@@ -1,5 +1,5 @@
 import ./parser
-import ./samples { busy_scenario, eventful, run_ms }
+import ./samples { SmallMargin, busy_scenario, eventful, run_ms }
 
 fn report_for(text: Str) -> Text {
   scenario = parser.parse(text)
@@ -53,8 +53,9 @@ fn rows_under(report: Str, title: Str) -> List<Text> {
   rest.cut_text("\n\n").0.lines()[1..].map(line => line.words().list().join(" "))
 }
 
-test "each robot's row says how that robot ended" (seed: Int) {
-  scenario = busy_scenario(seed)
+test "each robot's row says how that robot ended" (seed: Int, margin: SmallMargin) {
+  has_margin = each(false, true)
+  scenario = busy_scenario(seed, if has_margin { margin } else { none })
   outcome = simulation.run(scenario)
   events = scenario.events.filter(event => event.at < scenario.duration).map(event => event.change)
   fleet = outcome.fleet.robots
@@ -62,7 +63,8 @@ test "each robot's row says how that robot ended" (seed: Int) {
   expect rows_under(render(scenario, outcome), "At the end") == fleet.map(robot => {
     id = robot.id
     accusations = fleet.sum(accuser => accuser.own().accusations[id])
-    start = "r{id} {accusations} {events.count(change => change == :restart(id))}"
+    excused = if has_margin { " {fleet.sum(accuser => accuser.excused[id])}" } else { "" }
+    start = "r{id} {accusations}{excused} {events.count(change => change == :restart(id))}"
     if events.last_where(change => change == :crash(id) or change == :restart(id)) == :crash(id) {
       return "{start} - (down) -"
     }

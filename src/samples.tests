@@ -1,6 +1,7 @@
 // Scenarios that several modules' tests share.
 import random
 import ./parser
+import ./robot { Margin }
 import ./scenario { Scenario }
 
 // Three robots lead in turn. By the end, one is down and the favorite is deaf.
@@ -17,8 +18,11 @@ pub const eventful = """
 
 pub const run_ms = 360  // So there's one sample for each millisecond.
 
+// The busy scenarios make enough accusations to reach a margin this small.
+pub type SmallMargin = Int where 1 <= it <= 6
+
 // Everything happens within a few milliseconds of everything else, so ties are common.
-pub fn busy_scenario(seed: Int) -> Scenario {
+pub fn busy_scenario(seed: Int, margin: Margin? = none) -> Scenario {
   var rng = random.new(seed)
   size = rng.between(2, 5)
   var text = """
@@ -31,6 +35,7 @@ pub fn busy_scenario(seed: Int) -> Scenario {
     link * -> * delay 0ms..4ms loss 20% echo 20%
 
     """
+  if margin is some(given) { text += "accusation-margin {given}\n" }
   for _ in 0..rng.below(20) {
     id = rng.below(size)
     change = match rng.below(7) {
