@@ -4,7 +4,7 @@
 part proofs/fleet
 
 import ./heartbeat { Candidacy, Heartbeat, Packet, RobotId }
-import ./robot { Robot, Settings, accusations_allowed, accused_the_late }
+import ./robot { Robot, Settings, accusations_allowed, accused_on_hearing, accused_the_late }
 
 pub type PacketId = Size
 
@@ -103,7 +103,7 @@ pub fn Fleet.deliver(edit self, packet: PacketId, receiver: RobotId, now: Durati
   require receiver < @robots.size, @packets.has(packet)
 
   claim only_changed(old @robots, @robots, receiver)
-  claim accused_the_late((old @robots)[receiver], @robots[receiver], now)
+  claim accused_on_hearing((old @robots)[receiver], @robots[receiver], @packets[packet], now)
 
   @robots[receiver].hear(@packets[packet], now)
 }

@@ -20,6 +20,7 @@ pub data Heartbeat {
   vote: Candidacy? = none,    // Its author's latest vote. A robot stands by voting for itself.
   // The plan that its author follows, which is the newest it has heard of.
   plan: Candidacy? = none,
+  is_cut_off: Bool = false,  // Its author asks to be accused, since it hears too few of the fleet.
 }
 
 // One broadcast: the sender's own heartbeat, and the latest that it has of every other robot, by

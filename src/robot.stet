@@ -12,6 +12,10 @@ pub data Settings {
   margin: Margin? = none,
 }
 
+// A deaf robot never learns that the others' counts have risen, so its ceiling stops it from
+// blaming itself enough to stay out of favor. It says that it's cut off, and the others accuse it.
+fn Settings.reports_cut_off(self) -> Bool { @when_cut_off is :accuse_self and @margin is not none }
+
 // How far above the lowest count a robot will raise another. A dead leader's count then has only
 // that far to climb, however long the others were away.
 pub type Margin = Int where 1 <= it <= 1_000_000
@@ -79,7 +83,8 @@ pub fn Robot.robots_heard(self) -> Int { 1 + @watches.count(watch => watch.state
 
 pub fn Robot.hears_majority(self) -> Bool { election.is_majority(@robots_heard(), @watches.size) }
 
-// Takes in the heartbeats that are newer than the ones it has, and follows the newest plan.
+// Takes in the heartbeats that are newer than the ones it has, and follows the newest plan. Then it
+// accuses the robots that it has just learned are cut off.
 pub fn Robot.hear(edit self, packet: [Frozen<Heartbeat>], now: Duration) {
   require packet.size == @watches.size
 
@@ -97,7 +102,11 @@ pub fn Robot.hear(edit self, packet: [Frozen<Heartbeat>], now: Duration) {
     }
   }
 
-  claim accused_the_late(old self, self, now)
+  claim accused_on_hearing(old self, self, packet, now)
+
+  // None of these heartbeats is new any more, so none can be accused a second time.
+  claim every author, heard in packet { not is_sign_of_life(self, author, heard.value) }
+
   claim @own().restarts == old @own().restarts and @own().started_at == old @own().started_at
   claim @own().vote == old @own().vote
   claim @own().plan == old @own().plan or any heard in packet { @own().plan == heard.plan }
@@ -110,6 +119,7 @@ pub fn Robot.hear(edit self, packet: [Frozen<Heartbeat>], now: Duration) {
 
   @accuse_the_late(now)
   spec start = self
+  var cut_off = List<RobotId>()
   for author, heard in packet {
     invariant every other, held in start.tally.heartbeats {
       other == @id
@@ -134,6 +144,7 @@ pub fn Robot.hear(edit self, packet: [Frozen<Heartbeat>], now: Duration) {
       has_restarted =
         @watches[author].state is :overdue and @is_news_of_restart(author, heard.value)
       @watches[author].renew(heard.sequence, now, has_restarted, @settings.timeout_step)
+      if heard.is_cut_off { cut_off.push(author) }
 
       // This step keeps the search for the third invariant short.
       prove is_renewed(old self, author, heard.value, @watches[author], now)
@@ -144,6 +155,8 @@ pub fn Robot.hear(edit self, packet: [Frozen<Heartbeat>], now: Duration) {
       @publish(Heartbeat { ..@own(), plan: heard.plan })
     }
   }
+
+  @accuse_the_cut_off(cut_off)
 }
 
 // Is called once in each heartbeat period, and returns the packet to broadcast.
@@ -154,6 +167,9 @@ pub fn Robot.beat(edit self, now: Duration) -> Packet {
   claim moved_past_deadlines(old self, self, now)
   claim knows_the_same_of_others(old self, self)
   claim accused_the_late(old self, self, now)
+  claim @own().is_cut_off
+    == (has_margin_and_accuses_self(self)
+      and 2 * @watches.count(watch => watch.state is :overdue) >= @watches.size)
   claim @own().vote == old @own().vote
     or (term_of(@own().vote) > term_of(old @own().vote) and @own().vote?.candidate == @preferred())
   claim @own().plan == old @own().plan
@@ -167,6 +183,7 @@ pub fn Robot.beat(edit self, now: Duration) -> Packet {
 
   var own = copy @own()
   own.sequence += 1
+  own.is_cut_off = @settings.reports_cut_off() and @is_half_overdue()
   match election.next_move(@id, @preferred(), @hears_majority(), @tally.heartbeats) {
     :wait => {}
     :vote(candidacy) => own.vote = candidacy
@@ -203,6 +220,11 @@ pub fn Robot.restart(edit self, now: Duration) {
   @tally = Tally.new(@watches.size)
   @publish(own)
   for edit watch in @watches { watch.restart(now) }
+}
+
+// This isn't the same as hearing no majority, which is true of every robot that has just started.
+fn Robot.is_half_overdue(self) -> Bool {
+  2 * @watches.count(watch => watch.state is :overdue) >= @watches.size
 }
 
 // Whether this heartbeat's author restarted while the robot was waiting for it. A robot forgets the
@@ -249,6 +271,13 @@ pub fn Robot.accuse_the_late(edit self, now: Duration) {
       @accuse(if blames_itself { @id } else { other }, missed, ceiling)
     }
   }
+}
+
+fn Robot.accuse_the_cut_off(edit self, authors: [RobotId]) {
+  if authors.is_empty() or not @settings.reports_cut_off() or not @hears_majority() { return }
+
+  ceiling = @ceiling()
+  for author in authors { @accuse(author, 1, ceiling) }
 }
 
 // The highest that it may now raise a count, if there's a margin.
@@ -341,6 +370,49 @@ pub spec fn accused_the_late(before: Robot, after: Robot, now: Duration) -> Bool
   }
 }
 
+// Beyond what its deadlines called for, it has made or excused one accusation for each new cut-off
+// heartbeat, and no others. Each was made if it fit, by the counts that it had after the packet.
+pub spec fn accused_on_hearing(
+  before: Robot,
+  after: Robot,
+  packet: [Frozen<Heartbeat>],
+  now: Duration,
+) -> Bool {
+  every accused, heard in packet {
+    due = Int(
+      has_margin_and_accuses_self(before)
+        and heard.is_cut_off
+        and is_sign_of_life(before, accused, heard.value)
+        and is_in_touch(after)
+    )
+    made = made_beyond_deadlines(before, after, accused, now)
+    fits = every other in 0..packet.size {
+      count_after_packet(before, after, accused, now)
+        < count_after_packet(before, after, other, now) + (before.settings.margin else 0)
+    }
+
+    made == (if fits { due } else { 0 })
+      and made_by(after, accused) + excused_by(after, accused)
+        == made_by(before, accused)
+          + excused_by(before, accused)
+          + accusations_due(before, accused, now)
+          + due
+  }
+}
+
+pub spec fn made_beyond_deadlines(before: Robot, after: Robot, accused: Int, now: Duration) -> Int {
+  made_by(after, accused) - made_by(before, accused) - accusations_allowed(before, accused, now)
+}
+
+// A count as the robot knew it once it had taken in a packet, and before it accused the cut-off.
+pub spec fn count_after_packet(before: Robot, after: Robot, accused: Int, now: Duration) -> Int {
+  known_count(after, accused) - made_beyond_deadlines(before, after, accused, now)
+}
+
+pub spec fn has_margin_and_accuses_self(robot: Robot) -> Bool {
+  robot.settings.margin is not none and robot.settings.when_cut_off is :accuse_self
+}
+
 // Of the accusations that were due against one robot, those that fit were made, and the rest
 // excused.
 pub spec fn is_settled(before: Robot, after: Robot, accused: Int, due: Int, ceiling: Int?) -> Bool {
@@ -385,8 +457,12 @@ pub spec fn accusations_due(robot: Robot, accused: Int, now: Duration) -> Int {
 }
 
 pub spec fn takes_the_blame(robot: Robot) -> Bool {
-  robot.settings.when_cut_off is :accuse_self
-    and 2 * (1 + robot.watches.count(watch => watch.state is :on_time)) <= robot.watches.size
+  robot.settings.when_cut_off is :accuse_self and not is_in_touch(robot)
+}
+
+// It hears a majority of the fleet, counting itself.
+pub spec fn is_in_touch(robot: Robot) -> Bool {
+  2 * (1 + robot.watches.count(watch => watch.state is :on_time)) > robot.watches.size
 }
 
 // How many of this robot's deadlines the other has missed, and hasn't yet been accused for.

@@ -197,3 +197,66 @@ test "the accusations that a cut-off robot turns on itself share one ceiling" {
   send(edit robots, 1, [], 11s)
   expect robots[1].own().accusations == [0, 3, 0] and robots[1].excused == [0, 1, 0]
 }
+
+test "a heartbeat says it's cut off once half of the fleet is overdue, until a restart" {
+  var robots = fleet_with_margin(4, 9, :accuse_self)
+  send(edit robots, 0, [3], 1s)
+  send(edit robots, 1, [3], 3s)
+  for (now, is_cut_off) in [(4s, false), (6s, false), (7s, true)] {
+    expect robots[3].beat(now)[3].is_cut_off == is_cut_off
+  }
+
+  robots[3].restart(7s)
+  expect not robots[3].beat(8s)[3].is_cut_off
+}
+
+test "no heartbeat says it's cut off without both a margin and accuse-self" {
+  given =
+    each(Settings { ..settings, margin: 9 }, Settings { ..settings, when_cut_off: :accuse_self })
+  var robot = Robot.new(0, 3, given)
+  expect not robot.beat(1m)[0].is_cut_off
+}
+
+test "a cut-off heartbeat is accused once, whether it's repeated, relayed or heard after a restart" {
+  var robots = fleet_with_margin(3, 99, :accuse_self)
+  for id in 0..2 { robots[id].restart(6s) }
+  send(edit robots, 2, [0, 0], 6s)
+  expect robots[0].own().accusations[2] == 1 and robots[0].watches[2].state is :on_time
+
+  send(edit robots, 0, [1], 7s)
+  send(edit robots, 1, [0], 7s)
+  robots[0].restart(8s)
+  send(edit robots, 1, [0], 9s)
+  expect robots[0].hears_majority()
+  expect robots.map(each => each.own().accusations[2]) == [1, 1, 2]
+
+  send(edit robots, 2, [0], 9s)
+  expect robots[0].own().accusations[2] == 2 and robots[0].excused == [0, 0, 0]
+}
+
+test "a cut-off heartbeat is neither accused nor excused unless its packet leaves a majority heard" {
+  var robots = fleet_with_margin(5, 99, :accuse_self)
+  for id in 1..5 { robots[id].restart(6s) }
+  send(edit robots, 0, [1], 6s)
+  send(edit robots, 1, [2], 7s)
+  send(edit robots, 2, [1], 7s)
+
+  // Robot 1 only heard a majority later. Robot 2 did as soon as it had the whole packet.
+  expect robots[1].hears_majority()
+  expect robots[1].own().accusations[0] == 0 and robots[1].excused[0] == 0
+  expect robots[2].own().accusations[0] == 1
+}
+
+test "the cut-off heartbeats in a packet share one ceiling, which goes by that packet's counts" {
+  for (counts, made, excused) in [
+    ([0, 1, 5], [1, 0, 0], [0, 1, 0]),  // Accusing robot 0 makes no room for robot 1.
+    ([5, 5, 5], [1, 1, 0], [0, 0, 0]),  // The ceiling that it had before the packet was only 1.
+  ] {
+    var robot = Robot.new(2, 3, Settings { ..settings, margin: 1, when_cut_off: :accuse_self })
+    cut_off = Heartbeat { ..heartbeat.blank(3), sequence: 1, is_cut_off: true }
+    accusing = Heartbeat { ..cut_off, accusations: counts.map(count => Size(count)) }
+    robot.hear([accusing, cut_off, heartbeat.blank(3)].map(each => Frozen.of(each)), 1s)
+    expect robot.own().accusations.map(count => Int(count)) == made
+    expect robot.excused.map(count => Int(count)) == excused
+  }
+}

@@ -13,7 +13,8 @@ pub data Scenario {
 } where is_countable(names.size, duration, settings.timeout)
 
 // A robot makes at most one accusation of each other in a timeout. This limit leaves room in a Size
-// for all of them to be against itself, along with its restarts.
+// for all of them to be against itself, along with its restarts and cut-off heartbeats, which each
+// take a step of the simulation.
 pub fn is_countable(fleet_size: Size, duration: Interval, timeout: Interval) -> Bool {
   i128(fleet_size) * (duration / timeout) <= 10_000_000_000_000_000
 }
