@@ -1,4 +1,5 @@
 import random
+import ./samples { SmallMargin }
 
 // The model gives each accusation an identity, and has robots pass around sets of them.
 data Accusation { accuser: RobotId, accused: RobotId, serial: Int }
@@ -38,9 +39,14 @@ fn Model.check(self, fleet: Fleet, actor: Robot) {
 
 // Lets the robots act in a random order, while packets are lost, repeated and delivered late.
 // Returns the number of terms that were won.
-fn run_against_model(seed: Int, size: Size, when_cut_off: robot.Blame) -> Int {
+fn run_against_model(
+  seed: Int,
+  size: Size,
+  when_cut_off: robot.Blame,
+  margin: robot.Margin? = none,
+) -> Int {
   var rng = random.new(seed), now = 0s
-  var fleet = Fleet.new(size, Settings { timeout: 2s, timeout_step: 100ms, when_cut_off })
+  var fleet = Fleet.new(size, Settings { timeout: 2s, timeout_step: 100ms, when_cut_off, margin })
   var model = Model { known: List.filled(size, Set<Accusation>()) }
   for _ in 0..2000 {
     now += rng.below(100) * 1ms
@@ -75,6 +81,15 @@ test "on a hostile network, counts and votes match the model" (
   blame: robot.Blame,
 ) {
   _ = run_against_model(seed, size, blame)
+}
+
+test "so they do with a margin" (
+  seed: Int,
+  size: SmallFleet,
+  blame: robot.Blame,
+  margin: SmallMargin,
+) {
+  _ = run_against_model(seed, size, blame, margin)
 }
 
 test "those runs have many elections in them" {

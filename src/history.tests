@@ -1,9 +1,10 @@
 // Compares a run's history with a plain replay, which looks at every robot in every millisecond.
-// The replay also holds each robot's deadlines and accusations against a stopwatch.
+// The replay also holds each robot's deadlines and accusations against stopwatches and a ledger.
 import random
 import ./heartbeat { Packet }
+import ./ledger { Ledger }
 import ./network { Network }
-import ./samples { busy_scenario, run_ms }
+import ./samples { SmallMargin, busy_scenario, run_ms }
 import ./scenario { Change, Scenario }
 import ./simulation
 import ./stopwatch { Stopwatch }
@@ -14,6 +15,7 @@ type Replay {
   robots: List<Robot>,
   is_up: List<Bool>,
   stopwatches: List<List<Stopwatch>>,  // By robot, and then by the one that it waits for.
+  ledgers: List<Ledger>,
   network: Network,
   jobs: List<List<Job>>,  // By millisecond.
   wins: List<Win> = [],
@@ -25,6 +27,7 @@ fn Replay.new(scenario: Scenario) -> Replay {
     robots: List.filled_by(size, id => Robot.new(id, size, scenario.settings)),
     is_up: List.filled(size, true),
     stopwatches: List.filled(size, List.filled(size, Stopwatch.new(scenario.settings))),
+    ledgers: List.filled_by(size, id => Ledger.new(id, size, scenario.settings)),
     network: Network.new(size, scenario.seed),
     jobs: List.filled(run_ms, List<Job>()),
   }
@@ -48,20 +51,23 @@ fn Replay.run_millisecond(edit self, now: Duration, period: Duration) {
       :change(:link(routes, quality)) => for route in routes { @network.set(route, quality) }
       :change(:cut(routes)) => for route in routes { @network.set(route, none) }
       :change(:crash(id)) => {
-        if @is_up[id] { @robots[id].accuse_the_late(now) }
+        if @is_up[id] { @stop(id, now) }
         @is_up[id] = false
         @check_accusations(id)
       }
       :change(:restart(id)) => {
-        if @is_up[id] { @robots[id].accuse_the_late(now) }
+        if @is_up[id] { @stop(id, now) }
         @is_up[id] = true
         @robots[id].restart(now)
         for edit stopwatch in @stopwatches[id] { stopwatch.restart(now) }
+        @ledgers[id].restart()
         @check_deadlines(id, now)
       }
       :arrive(packet, id) => if @is_up[id] {
         @robots[id].hear(packet, now)
+        before = @stopwatches[id]
         for author, heard in packet { @stopwatches[id][author].hear(heard.value) }
+        @ledgers[id].hear(packet, before, @stopwatches[id])
         @check_deadlines(id, now)
       }
       :beat(id) => {
@@ -78,6 +84,11 @@ fn Replay.run_millisecond(edit self, now: Duration, period: Duration) {
   }
 }
 
+fn Replay.stop(edit self, id: RobotId, now: Duration) {
+  @robots[id].accuse_the_late(now)
+  @ledgers[id].count_deadlines(@stopwatches[id])
+}
+
 // Is called whenever a robot has acted.
 fn Replay.check_deadlines(self, id: RobotId, now: Duration) {
   for other, watch in @robots[id].watches {
@@ -91,9 +102,14 @@ fn Replay.check_deadlines(self, id: RobotId, now: Duration) {
   @check_accusations(id)
 }
 
-// There's one for each deadline that passed while the robot was running, and one for each restart.
 fn Replay.check_accusations(self, id: RobotId) {
   own = @robots[id].own()
+  expect own.accusations.map(count => Int(count)) == @ledgers[id].made
+  expect @robots[id].excused.map(count => Int(count)) == @ledgers[id].excused
+  if @robots[id].settings.margin is not none { return }
+
+  // There's one for each deadline that passed while the robot was running, and one for each
+  // restart.
   var due = @stopwatches[id].map(stopwatch => stopwatch.missed)
   due[id] = own.restarts
   expect own.accusations.sum() == due.sum()
@@ -104,6 +120,8 @@ fn Replay.check_accusations(self, id: RobotId) {
 
 fn Replay.beat(edit self, id: RobotId, now: Duration) {
   packet = @robots[id].beat(now)
+  @ledgers[id].count_deadlines(@stopwatches[id])
+  expect packet[id].is_cut_off == @ledgers[id].is_cut_off(@stopwatches[id])
   @check_deadlines(id, now)
   if packet[id].plan is some(plan) and not @wins.any(win => win.candidacy == plan) {
     @wins.push(Win { at: now, candidacy: plan })
@@ -126,8 +144,7 @@ fn Replay.stable_plan(self) -> Candidacy? {
   })
 }
 
-test "at every millisecond, the history shows what a plain replay does" (seed: Int) {
-  scenario = busy_scenario(seed)
+fn check_against_replay(scenario: Scenario) {
   outcome = simulation.run(scenario)
   record = outcome.history
   periods = record.stable_periods()
@@ -147,6 +164,20 @@ test "at every millisecond, the history shows what a plain replay does" (seed: I
 
   expect record.wins == replay.wins
   expect outcome.fleet.robots == replay.robots
+}
+
+test "at every millisecond, the history shows what a plain replay does" (seed: Int) {
+  check_against_replay(busy_scenario(seed))
+}
+
+test "so it does with a margin" (seed: Int, margin: SmallMargin) {
+  check_against_replay(busy_scenario(seed, margin))
+}
+
+test "with a margin, those runs excuse accusations and have robots that are cut off" {
+  fleets = List.filled_by(40, seed => simulation.run(busy_scenario(seed, 3)).fleet)
+  expect fleets.count(each => each.excused_against(0) > 0) >= 10
+  expect fleets.count(each => each.robots.any(robot => robot.own().is_cut_off)) >= 5
 }
 
 test "those runs gain and lose their leaders many times" {
