@@ -1,5 +1,5 @@
 import ./parser
-import ./samples { busy_scenario, run_ms }
+import ./samples { SmallMargin, busy_scenario, run_ms }
 import ./timeline
 
 fn simulate_text(text: Str) -> Outcome { run(parser.parse(text)) }
@@ -129,7 +129,11 @@ fn routes_over(links: [List<Bool>]) -> List<List<Bool>> {
 }
 
 // A robot can only win if it has routes both to and from a majority.
-test "on any map of sound links, a leader settles in if one can" (seed: Int, blames_itself: Bool) {
+test "on any map of sound links, a leader settles in if one can" (
+  seed: Int,
+  blames_itself: Bool,
+  margin: SmallMargin,
+) {
   var rng = random.new(seed)
   size = rng.between(2, 6)
   links = List.filled_by(size, a => List.filled_by(size, b => a != b and rng.chance(0.45)))
@@ -138,6 +142,7 @@ test "on any map of sound links, a leader settles in if one can" (seed: Int, bla
   var text =
     "robots {ids.map(id => "r{id}").join(" ")}\nseed {seed}\nduration 5m\ntimeout-step 10s\n"
   if blames_itself { text += "when-cut-off accuse-self\n" }
+  if each(false, true) { text += "accusation-margin {margin}\n" }
   for a in ids {
     for b in ids.filter(b => links[a][b]) { text += "link r{a} -> r{b} delay 100ms..1s echo 10%\n" }
   }
@@ -157,8 +162,11 @@ test "on any map of sound links, a leader settles in if one can" (seed: Int, bla
 
 // The claims would allow robots that never vote again, so this checks that no past leaves them
 // stuck.
-test "after any trouble, the least accused leads once all are back in touch" (seed: Int) {
-  busy = busy_scenario(seed)
+test "after any trouble, the least accused leads once all are back in touch" (
+  seed: Int,
+  margin: SmallMargin,
+) {
+  busy = busy_scenario(seed, if each(false, true) { margin } else { none })
   ids = List.filled_by(busy.names.size, id => id)
   repairs = parser.parse("""
     robots {busy.names.join(" ")}
@@ -259,4 +267,32 @@ test "deadlines that pass just before a robot crashes or restarts are still accu
   outcome = simulate_text("{slow}\nat 35s {each("crash", "restart")} b")
   expect outcome.fleet.robots[1].own().sequence == 0
   expect outcome.fleet.accusations_against(0) == 3
+}
+
+type Minutes = Int where 1 <= it <= 30
+
+test "with a margin, the time to replace a leader doesn't depend on how long the others were away" (
+  seed: Int,
+  margin: SmallMargin,
+  away: Minutes,
+  has_deaf_robot: Bool,
+) {
+  var text = "robots a b c d e\nlink * -> *\naccusation-margin {margin}\nseed {seed}\n"
+  for index, name in ["b", "c", "d", "e"] {
+    from = 1 + index * (away + 1)
+    text += "at {from}m crash {name}\nat {from + away}m restart {name}\n"
+  }
+
+  crash = 4 * away + 7
+  if has_deaf_robot {
+    text += "when-cut-off accuse-self\nat {crash - 2}m cut * -> e\n"
+  }
+
+  outcome = simulate_text("{text}at {crash}m crash a\nduration {crash + 3}m")
+  expect outcome.final_leader() is some(1..=3)
+
+  // The others lead a by at most the margin, 3 from being accused by four at once, and a restart.
+  // Three or more accuse a in each 8s timeout, and an election then takes five beats at most.
+  gap = outcome.history.leadership.span_at(crash * 1m)
+  expect gap.value is none and gap.to <= crash * 1m + (margin + 5).ceil_div(3) * 8s + 10s
 }
