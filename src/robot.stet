@@ -136,6 +136,13 @@ pub fn Robot.hear(edit self, packet: [Frozen<Heartbeat>], now: Duration) {
       }
     }
 
+    invariant @excused == start.excused
+    invariant every each in cut_off { each < author and cut_off.count(other => other == each) == 1 }
+    invariant every other in 0..author {
+      cut_off.has(other)
+        == (packet[other].is_cut_off and is_sign_of_life(old self, other, packet[other].value))
+    }
+
     if author == @id or heard.sequence <= @tally.heartbeats[author].sequence { continue }
 
     // After a restart it needs the counts in heartbeats that it had before, but they're not new.
@@ -156,7 +163,22 @@ pub fn Robot.hear(edit self, packet: [Frozen<Heartbeat>], now: Duration) {
     }
   }
 
+  spec informed = self
   @accuse_the_cut_off(cut_off)
+  prove every each in 0..packet.size {
+    made_beyond_deadlines(old self, self, each, now)
+      == made_by(self, each) - made_by(informed, each)
+  }
+
+  prove every each in 0..packet.size {
+    count_after_packet(old self, self, each, now) == known_count(informed, each)
+  }
+
+  prove every each in 0..packet.size {
+    fits_after_packet(old self, self, each, now)
+      == (known_count(informed, each)
+        < (informed.tally.counts.min() else 0) + (@settings.margin else 0))
+  }
 }
 
 // Is called once in each heartbeat period, and returns the packet to broadcast.
@@ -241,6 +263,18 @@ pub fn Robot.accuse_the_late(edit self, now: Duration) {
   claim moved_past_deadlines(old self, self, now)
   claim @own() == Heartbeat { ..old @own(), accusations: @own().accusations }
 
+  // It raises no count more than the margin above any other, and excuses nothing short of that.
+  claim every accused, count in @tally.counts {
+    if @settings.margin is some(margin) {
+      known = (old @tally).counts
+      (count == known[accused] or every other in known { count <= other + margin })
+        and (@excused[accused] == (old @excused)[accused]
+          or any other in known { count >= other + margin })
+    } else {
+      @excused[accused] == (old @excused)[accused]
+    }
+  }
+
   // No margin shields the favorite: if it falls silent, its count rises.
   claim every favorite in 0..@watches.size {
     if favorite == (old self).preferred()
@@ -254,6 +288,8 @@ pub fn Robot.accuse_the_late(edit self, now: Duration) {
   blames_itself = @settings.when_cut_off is :accuse_self and not @hears_majority()
   ceiling = @ceiling()
   for other in 0..@watches.size {
+    invariant counts_follow(start, self)
+    invariant @own() == Heartbeat { ..start.own(), accusations: @own().accusations }
     invariant every each in other..@watches.size { @watches[each] == start.watches[each] }
     invariant every each in 0..@watches.size {
       if blames_itself and each == @id {
@@ -274,10 +310,27 @@ pub fn Robot.accuse_the_late(edit self, now: Duration) {
 }
 
 fn Robot.accuse_the_cut_off(edit self, authors: [RobotId]) {
+  proved require every author in authors {
+    author < @watches.size and authors.count(each => each == author) == 1
+  }
+
+  claim only_accused(old self, self)
+  claim every each in 0..@watches.size {
+    due = Int(authors.has(each) and has_margin_and_accuses_self(self) and is_in_touch(self))
+    is_settled(old self, self, each, due, ceiling_of(old self))
+  }
+
   if authors.is_empty() or not @settings.reports_cut_off() or not @hears_majority() { return }
 
   ceiling = @ceiling()
-  for author in authors { @accuse(author, 1, ceiling) }
+  for done, author in authors {
+    invariant only_accused(old self, self)
+    invariant every each in 0..@watches.size {
+      is_settled(old self, self, each, Int(authors[..done].has(each)), ceiling)
+    }
+
+    @accuse(author, 1, ceiling)
+  }
 }
 
 // The highest that it may now raise a count, if there's a margin.
@@ -290,6 +343,11 @@ fn Robot.ceiling(self) -> Int? {
 
 // Makes as many of these accusations as fit under the ceiling, and excuses the rest for good.
 fn Robot.accuse(edit self, accused: RobotId, times: Size, ceiling: Int?) {
+  claim only_accused(old self, self)
+  claim every each in 0..@watches.size {
+    is_settled(old self, self, each, if each == accused { times } else { 0 }, ceiling)
+  }
+
   made = if ceiling is some(highest) {
     (highest - @tally.counts[accused]).clamp(0, times)
   } else {
@@ -313,6 +371,21 @@ pub spec fn newer(held: Frozen<Heartbeat>, heard: Frozen<Heartbeat>) -> Frozen<H
 pub spec fn knows_the_same_of_others(before: Robot, after: Robot) -> Bool {
   every author, held in before.tally.heartbeats {
     author == before.id or after.tally.heartbeats.get(author) == held
+  }
+}
+
+// Nothing has changed but its own accusations, and its counts have risen by just those.
+spec fn only_accused(before: Robot, after: Robot) -> Bool {
+  knows_the_same_of_others(before, after)
+    and after.watches == before.watches
+    and after.own() == Heartbeat { ..before.own(), accusations: after.own().accusations }
+    and counts_follow(before, after)
+}
+
+spec fn counts_follow(before: Robot, after: Robot) -> Bool {
+  every accused in 0..before.watches.size {
+    known_count(after, accused) - known_count(before, accused)
+      == made_by(after, accused) - made_by(before, accused)
   }
 }
 
@@ -386,12 +459,7 @@ pub spec fn accused_on_hearing(
         and is_in_touch(after)
     )
     made = made_beyond_deadlines(before, after, accused, now)
-    fits = every other in 0..packet.size {
-      count_after_packet(before, after, accused, now)
-        < count_after_packet(before, after, other, now) + (before.settings.margin else 0)
-    }
-
-    made == (if fits { due } else { 0 })
+    made == (if fits_after_packet(before, after, accused, now) { due } else { 0 })
       and made_by(after, accused) + excused_by(after, accused)
         == made_by(before, accused)
           + excused_by(before, accused)
@@ -402,6 +470,14 @@ pub spec fn accused_on_hearing(
 
 pub spec fn made_beyond_deadlines(before: Robot, after: Robot, accused: Int, now: Duration) -> Int {
   made_by(after, accused) - made_by(before, accused) - accusations_allowed(before, accused, now)
+}
+
+// One more accusation wouldn't take this count more than the margin above any other.
+pub spec fn fits_after_packet(before: Robot, after: Robot, accused: Int, now: Duration) -> Bool {
+  every other in 0..before.watches.size {
+    count_after_packet(before, after, accused, now)
+      < count_after_packet(before, after, other, now) + (before.settings.margin else 0)
+  }
 }
 
 // A count as the robot knew it once it had taken in a packet, and before it accused the cut-off.
