@@ -36,3 +36,22 @@ test "a scenario is counted exactly and drawn, unless it has over 10^16 deadline
   expect svg_chart.render(scenario.names, outcome.history, "").count("<polyline") == size
   expect not is_too_large
 }
+
+test "with a margin, the most deadlines that can be counted are each accused or excused" {
+  margin = each(1, 1_000_000)
+  blame = each("accuse-self", "accuse-others")
+  scenario = parser.parse("""
+    robots a b c d e f g h
+    duration {longest_ms}ms
+    heartbeat {longest_ms}ms
+    timeout 1ms
+    when-cut-off {blame}
+    accusation-margin {margin}
+    {"abcdefgh".char_list().map(name => "at {longest_ms - 1}ms crash {name}").join("\n")}
+    """)
+  outcome = simulation.run(scenario)
+  made = if blame == "accuse-self" { margin } else { 7 * margin }
+  excused = 7 * (longest_ms - 2) - made
+  expect outcome.history.samples.last() == List.filled(8, made)
+  expect report.render(scenario, outcome).count(" {made}  {excused} ") == 8
+}

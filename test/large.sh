@@ -22,3 +22,23 @@ END
 "$PROGRAM" week --svg week.svg > out
 grep -qF 'stable for 0.0% of the run' out
 test "$(wc -c < week.svg)" -lt 100000
+
+# With a margin, a deaf robot stays out of favor, and two days away don't delay a new leader.
+cat > margin <<END
+robots a b c d e
+link * -> *
+duration 7d
+accusation-margin 10
+when-cut-off accuse-self
+cut * -> e
+at 1h crash b
+at 2d restart b
+at 49h crash c
+at 4d restart c
+at 97h crash d
+at 6d restart d
+at 145h crash a
+END
+"$PROGRAM" margin > out
+grep -qE 'no stable leader was 0:[0-9.]+, from 145:00:00' out
+grep -qF 'At the end, b leads in term 2.' out
