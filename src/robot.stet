@@ -165,6 +165,8 @@ pub fn Robot.hear(edit self, packet: [Frozen<Heartbeat>], now: Duration) {
 
   spec informed = self
   @accuse_the_cut_off(cut_off)
+
+  // These steps show that the counts which the claim works back to are the ones it had just above.
   prove every each in 0..packet.size {
     made_beyond_deadlines(old self, self, each, now)
       == made_by(self, each) - made_by(informed, each)
