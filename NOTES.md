@@ -31,6 +31,8 @@ None.
 - Deadlines have no timers. A robot counts missed ones when it next hears or sends a packet, crashes
   or restarts, which may be up to a heartbeat period late. Under `accuse-self`, whether it's cut off
   is judged before it counts them, so the deadlines that cut it off still go against the others.
+- A robot's preference, the charts and the report's `hears` column lag by as much, and deadlines in
+  that last stretch of the run aren't counted.
 - A robot works out its ceiling once before it counts its deadlines, and so before it takes in the
   packet that prompted it. It works out one more for all of that packet's cut-off heartbeats.
 - A ceiling rests on what one robot knows. Several that accuse at once may take the real count

@@ -34,7 +34,7 @@ The same scenario and seed always give the same run. The exit code is 0 whether 
 emerges, 2 for a bad scenario or command line, and 3 if output couldn't be written, except that a
 closed pipe ends it quietly with 141. With every robot linked to every other, ten minutes take about
 2 seconds for 100 robots, and a minute for 300. Memory grows with the square of the fleet, and is
-about 500 MB for 2,000 robots.
+about 535 MB for 2,000 robots.
 
 ## What each robot does
 - **Relays.** Once a period it broadcasts its own heartbeat, along with the latest that it has of
@@ -42,7 +42,7 @@ about 500 MB for 2,000 robots.
   often and when it last restarted.
 - **Accuses.** It accuses a robot once for each timeout that passes with no new heartbeat from it. If
   that robot turns out to have been running all along, its timeout grows by a step. A robot that
-  restarts accuses itself once.
+  restarts accuses itself once. A margin limits the other accusations (see "Long missions").
 - **Prefers** the lowest count that it knows, and of those the first name.
 - **Votes.** If it prefers itself and hears a majority, it stands in a new term. The others vote for
   it if they prefer it too. With the votes of a majority of the whole fleet, it issues a plan, and
@@ -63,6 +63,7 @@ Each line is one of these, and `#` begins a comment. Only `robots` is required.
 | `timeout-step 2s` | What a mistake adds to it. The default is one heartbeat. |
 | `seed 1` | The seed for losses, delays and when each robot beats. The default is 1. |
 | `when-cut-off accuse-self` | See below. The default is `accuse-others`. |
+| `accusation-margin 10` | From 1 to 1000000. See "Long missions". By default there's no margin. |
 | `link ada -> bo delay 300ms..1s loss 20% echo 5%` | Makes or replaces a link. By default its delay is `500ms`, and it loses and repeats nothing. |
 | `cut ada -> bo` | Removes a link. There are none at first. |
 | `crash ada` | Stops a robot. |
@@ -77,6 +78,52 @@ reach it and the fleet is left with no leader. examples/deaf.txt shows this. Wit
 others, so they can have a leader. It blames them until it finds that it's cut off, so there's
 usually a short gap first, and the leader may change.
 
+## Long missions
+Accusations never fade, so a dead leader stays preferred until its count climbs past another's. If
+all the others have been away, that takes about as long as they were gone. `accusation-margin N`
+limits how far behind a robot can fall. A robot's *ceiling* is the lowest count that it knows, plus
+N. It makes the accusations that keep a count at or below that, and *excuses* the rest for good. An
+excused deadline is still missed, and a restart always counts.
+
+A deaf robot never learns that the others' counts have risen, so its ceiling would stop it from
+accusing itself enough. With both a margin and `accuse-self`, its heartbeats say that it's cut off
+once half or more of the fleet are overdue to it. Each robot that hears a majority accuses it once
+for each of those heartbeats, up to that robot's own ceiling.
+
+examples/mission.txt is a twelve-hour survey with these lines:
+
+    accusation-margin 10
+    when-cut-off accuse-self
+
+Four robots each surface for half an hour, eve's receiver fails after nine hours, and the leader
+crashes after ten. The report ends like this, where `excused` is the accusations against that robot
+that anyone excused:
+
+```
+At the end
+  robot  accusations  excused  restarts  hears  prefers  follows
+  ada             25     2673         0      -  (down)   -
+  bo              13      889         1      4  bo       term 2
+  cy              13      889         1      4  bo       term 2
+  di              13      889         1      4  bo       term 2
+  eve             23    24137         1      1  ada      term 1
+
+Leadership was stable for 99.8% of the run.
+The longest time with no stable leader was 0:47.600, from 10:00:00.
+At the end, bo leads in term 2.
+```
+
+| Margin | 1 | 10 | 30 | 100 | None |
+|-|-|-|-|-|-|
+| Time to replace the leader | 0:23.817 | 0:47.600 | 1:37.931 | 4:39.740 | 40:19.809 |
+
+A **smaller margin** replaces a lost leader sooner, but the fleet remembers less of who is best
+heard. A few missed deadlines can then unseat a good leader, so on noisy links the lead changes more
+often, and may go to a robot that's heard worse. A **larger margin** lets a leader ride out a longer
+silence, and the fleet waits that much longer when it's really gone. As a guide, the wait is the
+margin, divided by the number of robots accusing, in timeouts, and two or three timeouts more.
+Restarts aren't limited, so it's longer if all the others have restarted many times.
+
 ## What's proved, and what's tested
 These are proved for a fleet of any size, however packets are lost, repeated, delayed or reordered,
 and whenever robots restart. They assume that robots follow the rules, that packets aren't
@@ -89,10 +136,17 @@ other robot's newest heartbeat.
   which is in order of name.
 - A count is the sum of each accuser's latest known total, and is never more than the accusations
   that were really made, so no accusation counts twice.
-- When a robot hears or sends a packet, it makes exactly one accusation for each deadline that has
-  been missed since it last did so or restarted, and no others. Each is against the robot that
-  missed it, or under `accuse-self`, against itself if it's cut off. A heartbeat only meets a
-  deadline if it's newer than any that the robot has heard from its author, even before a restart.
+- When a robot hears or sends a packet, it makes or excuses exactly one accusation for each deadline
+  that has been missed since it last did so or restarted. Each is against the robot that missed it,
+  or under `accuse-self`, against itself if it's cut off. A heartbeat only meets a deadline if it's
+  newer than any that the robot has heard from its author, even before a restart.
+- A heartbeat says that its author is cut off exactly when there's a margin and `accuse-self`, and
+  half or more of the fleet are overdue to it. A robot that hears a majority after a packet makes or
+  excuses one accusation for each such heartbeat in it that's new in that same sense, so it never
+  does so twice. Apart from restarts, there are no other accusations.
+- Except by restarting, a robot never raises a count above its ceiling, and it never excuses an
+  accusation that fits. Without a margin it excuses none. If the robot that it prefers misses a
+  deadline, that robot's count rises whatever the margin, unless this one is blaming itself.
 - A restart adds exactly one to that robot's count, and nothing to any other's.
 - A timeout grows by one step when a late heartbeat shows a mistake, as NOTES.md defines one.
   Nothing else changes it, not even a restart.
@@ -100,7 +154,7 @@ other robot's newest heartbeat.
 These are proved of each step of a simulation:
 - A robot is down from its crash until its restart, and meanwhile it doesn't hear, accuse, vote or
   beat.
-- When a running robot crashes or restarts, it first makes the accusations that are due.
+- When a running robot crashes or restarts, it first makes the accusations that are due and that fit.
 - The record that the charts are drawn from ends with each running robot's real preference, and with
   a stable plan exactly when one fits the definition above. Recording a change leaves the time
   before it alone.
@@ -111,13 +165,15 @@ These are only tested:
   hear to hear them. After random crashes, restarts and cuts, the least accused leads once every
   robot is running and linked to every other.
 - That the best-heard robot ends up leading.
+- That with a margin, a crashed leader is replaced in a time that doesn't depend on how long the
+  others were away, even if one of them is deaf and `accuse-self` is on.
 - That the simulation takes the right steps at the right times, delivers the packets, and records
   the right times, wins and counts. Random scenarios are compared at every millisecond with a plain
-  replay, which uses the same robots and links. It also checks their deadlines, timeouts and
-  accusations against a separate model.
+  replay, which uses the same robots and links. It also checks their deadlines, timeouts,
+  accusations and excuses against a separate model, with and without a margin.
 - That the report and the charts show what was recorded. The tables and the text charts of leaders
-  and preferences, and the reason that's given for having no leader, are tested on random scenarios,
-  and the rest on examples.
+  and preferences, the longest time with no leader, and the reason that's given for having none,
+  are tested on random scenarios, and the rest on examples.
 - That no count overflows in a scenario that's accepted, and that `--svg` never overwrites the file
   that the scenario is read from.
 - The rest of the scenario reader, and the simulated links.

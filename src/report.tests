@@ -214,3 +214,18 @@ test "whenever a run ends with no leader, the reason that's given is true" {
 
   expect reasons.size == 6  // Each kind of reason came up.
 }
+
+const mission: [u8] = embed "../examples/mission.txt"
+
+test "each margin in the README's long mission replaces the leader in the time that it says" {
+  for (line, gap) in [
+    ("accusation-margin 1", "0:23.817"),
+    ("accusation-margin 10", "0:47.600"),
+    ("accusation-margin 30", "1:37.931"),
+    ("accusation-margin 100", "4:39.740"),
+    ("", "40:19.809"),
+  ] {
+    report = report_for(mission.utf8_lossy().replace("accusation-margin 10", line))
+    expect report.ends_with("was {gap}, from 10:00:00.\nAt the end, bo leads in term 2.\n")
+  }
+}
