@@ -154,7 +154,7 @@ other robot's newest heartbeat.
 These are proved of each step of a simulation:
 - A robot is down from its crash until its restart, and meanwhile it doesn't hear, accuse, vote or
   beat.
-- When a running robot crashes or restarts, it first makes the accusations that are due and that fit.
+- When a running robot crashes or restarts, it first makes the accusations that are due and fit.
 - The record that the charts are drawn from ends with each running robot's real preference, and with
   a stable plan exactly when one fits the definition above. Recording a change leaves the time
   before it alone.
