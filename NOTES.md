@@ -1,25 +1,38 @@
 # Notes
 
 ## Open questions
-None.
+- **May a spare vote in a term that its name has already voted in?** The ticket for `replace` says
+  that a spare begins with no vote. If that were all, it could vote a second time in a term, and two
+  robots could win it, against rule 1. So it does begin with no vote and no plan, but its name's
+  *pledges* go with the name, and it sits out a term in which its vote would break one (see below).
+  That needs the pledges to be handed to a real spare, along with the accusations and heartbeat
+  numbers. If they can't be, rule 1 needs another way, such as a new name for the spare.
 
 ## Rules that must always hold
-1. At most one robot wins a majority in any numbered term, whatever is lost, repeated, delayed or
-   restarted.
+1. At most one robot wins a majority in any numbered term, whatever is lost, repeated, delayed,
+   restarted or replaced. A spare is another robot, so it doesn't win a term again either.
 2. No robot follows a plan unless a majority of the whole fleet voted for its leader in its term.
 3. A robot prefers the lowest accusation count it knows, breaking ties by name.
 4. One accusation counts once, however many routes carry it.
 5. A robot accuses another only for a missed deadline or, with both a margin and `accuse-self`, for
    a heartbeat that says its author is cut off. It waits longer after each mistake, even if the
    deadline was excused.
-6. Every restart counts against the robot that restarted, even above the ceiling.
+6. Every restart or replacement counts exactly once against that name, even above the ceiling, and
+   takes no accusation away.
 7. The charts show stable leadership only while a running majority is behind one running leader.
 8. Except by restarting, a robot never raises a count above its ceiling, and it never excuses an
    accusation that fits. Its ceiling is the lowest count that it knows, plus the margin.
 9. A robot accuses at most once for one cut-off heartbeat, however often that reaches it.
 10. Without a margin there's no ceiling, nothing is excused, and no heartbeat says it's cut off.
+11. A spare follows no plan until it hears of one or wins a term.
 
 ## Other rules
+- A replacement is a restart wherever these notes speak of one, except that the spare has no vote,
+  no plan, and the scenario's first timeout for every other robot.
+- A name's pledges are its votes for others, whether or not they won, and the terms that it won. A
+  bid of its own that hadn't won when it was replaced isn't one, since nobody is left to win by it.
+- A spare may repeat its name's vote for another. It casts no other vote in a pledged term, even for
+  itself. Its heartbeats then give the latest pledged term, and the candidate stands again above it.
 - Every robot is a candidate, and is watched by every other, even one that it has never heard.
 - A heartbeat that arrives right at its deadline is on time. Only a newer heartbeat meets one.
 - An accusation was a mistake if the next new heartbeat shows no restart since the previous one. A
@@ -42,13 +55,14 @@ None.
   overdue to it until a deadline passes.
 - A cut-off heartbeat has one chance with each robot, in the first packet that brings it as news. If
   the robot hears no majority after that packet, it's neither accused nor excused, then or later.
-- A timeout never shrinks, and has no upper limit.
+- A timeout has no upper limit, and only a replacement shortens it.
 - A restart keeps a robot's own accusations, vote, plan and timeouts, and the number of the
   newest heartbeat that it has heard from each robot. It forgets what the others said, so it may
   prefer the wrong robot until it hears a packet.
 - A leader issues one plan in a term. A plan is just its term and its leader, with no waypoints.
 - A leader whose plan is still the newest it knows doesn't stand again, even after a restart or a
-  spell out of favor. So one term can have several stable periods.
+  spell out of favor, and nor does a spare that has heard of that plan. So one term can have several
+  stable periods.
 - Votes and plans only change hands with heartbeats, so each hop can take a heartbeat period.
 - A leader that's running but unheard counts as stable until the majority stops preferring it.
 - The charts show the accusations that were really made, which may be more than any robot knows of.
