@@ -246,6 +246,16 @@ pub fn Robot.restart(edit self, now: Duration) {
   for edit watch in @watches { watch.restart(now) }
 }
 
+// The robot that's launched under this one's name. It's as if this one had restarted, except that
+// it wasn't there for the earlier elections, or for the mistakes that lengthened the timeouts.
+pub fn Robot.spare(self, now: Duration) -> Robot {
+  var spare = copy self
+  spare.restart(now)
+  spare.publish(Heartbeat { ..spare.own(), vote: none, plan: none })
+  spare.watches = @watches.map(watch => watch.for_spare(@settings.timeout, now))
+  spare
+}
+
 // This isn't the same as hearing no majority, which is true of every robot that has just started.
 fn Robot.is_half_overdue(self) -> Bool {
   2 * @watches.count(watch => watch.state is :overdue) >= @watches.size

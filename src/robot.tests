@@ -79,13 +79,19 @@ test "a restart keeps a robot's own accusations, and it learns the others' again
   expect robots[2].tally.counts[0] == 2
 }
 
-test "three robots in a one-way ring elect the first, and follow its plan" {
+// Three robots have each beaten three times in a one-way ring.
+fn elected_trio() -> List<Robot> {
   var robots = fleet_of(3)
   for second in 1..=3 {
     for id in 0..3 { send(edit robots, id, [(id + 1) % 3], second * 1s) }
   }
 
-  expect robots.all(each => each.own().plan == heartbeat.Candidacy { term: 1, candidate: 0 })
+  robots
+}
+
+test "three robots in a one-way ring elect the first, and follow its plan" {
+  expect elected_trio()
+    .all(each => each.own().plan == heartbeat.Candidacy { term: 1, candidate: 0 })
 }
 
 test "a restart keeps a robot's vote" {
@@ -259,4 +265,49 @@ test "the cut-off heartbeats in a packet share one ceiling, which goes by that p
     expect robot.own().accusations.map(count => Int(count)) == made
     expect robot.excused.map(count => Int(count)) == excused
   }
+}
+
+test "a spare has no vote, and no plan until it hears of one, even under its own name" {
+  var robots = elected_trio()
+  id = each(0, 2)
+  robots[id] = robots[id].spare(4s)
+  send(edit robots, id, [], 5s)
+  expect robots[id].own().vote is none and robots[id].own().plan is none
+
+  send(edit robots, 1, [id], 5s)
+  expect robots[id].own().plan == heartbeat.Candidacy { term: 1, candidate: 0 }
+}
+
+test "a spare's timeouts start again from the first, and then grow as usual" {
+  var robots = fleet_of(2)
+  for round in 1..=2 { send(edit robots, 0, [1], round * 8s) }
+  expect robots[1].watches[0].timeout == 9s
+
+  robots[1] = robots[1].spare(100s)
+  send(edit robots, 1, [], 105s)
+  expect robots[1].own().accusations == [2, 1]
+
+  send(edit robots, 0, [1], 105001ms)
+  expect robots[1].own().accusations == [3, 1] and robots[1].watches[0].timeout == 7s
+}
+
+test "a spare keeps its name's accusations and excuses, and counts once even above the ceiling" {
+  var robots = fleet_with_margin(2, 1)
+  send(edit robots, 1, [], 16s)
+  for _ in 0..4 { robots[1] = robots[1].spare(16s) }
+  expect robots[1].own().accusations == [1, 4] and robots[1].own().restarts == 4
+  expect robots[1].excused == [2, 0]
+}
+
+test "a spare's first heartbeat is news, and one that its name has heard isn't" {
+  var robots = fleet_of(2)
+  heard = robots[0].beat(1s)
+  robots[1].hear(heard, 1s)
+  send(edit robots, 1, [0], 2s)
+  robots[1] = robots[1].spare(3s)
+  robots[1].hear(heard, 3s)
+  expect robots[1].robots_heard() == 1
+
+  send(edit robots, 1, [0], 4s)
+  expect robots[0].watches[1].deadline == 9s and robots[0].tally.counts == [0, 1]
 }

@@ -24,6 +24,11 @@ pub fn Watch.restart(edit self, now: Duration) {
   @state = :unheard
 }
 
+// A spare's watch starts from the first timeout, but an old heartbeat is no news to it either.
+pub fn Watch.for_spare(self, timeout: Interval, now: Duration) -> Watch {
+  Watch { ..Watch.new(timeout, now), sequence: @sequence }
+}
+
 // How many of the deadline, and those that follow it a timeout apart, are before `now`.
 pub spec fn deadlines_missed(watch: Watch, now: Duration) -> Int {
   claim result >= 0 and (result > 0) == (now > watch.deadline)
