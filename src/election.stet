@@ -46,7 +46,7 @@ fn campaign(id: RobotId, hears_majority: Bool, known: [Frozen<Heartbeat>]) -> Mo
 
   if own.vote is some(bid) and bid.candidate == id and bid.term > term_of(own.plan) {
     if is_majority(known.count(each => each.vote == bid), known.size) { return :issue_plan(bid) }
-    if not known.any(each => is_committed_elsewhere(each.vote, bid)) { return :wait }
+    if not known.any(each => is_committed_elsewhere(each.value, bid)) { return :wait }
   }
 
   // A robot that's cut off couldn't collect the votes, and one that has just restarted doesn't know
@@ -55,19 +55,19 @@ fn campaign(id: RobotId, hears_majority: Bool, known: [Frozen<Heartbeat>]) -> Mo
   :vote(Candidacy { term: latest_term(known) + 1, candidate: id })
 }
 
-// Whether a robot that cast this vote can no longer vote for the bid.
-fn is_committed_elsewhere(vote: Candidacy?, bid: Candidacy) -> Bool {
-  vote != bid and term_of(vote) >= bid.term
+// Whether this heartbeat's author can no longer be expected to vote for the bid.
+fn is_committed_elsewhere(voter: Heartbeat, bid: Candidacy) -> Bool {
+  voter.vote != bid and voter.last_used_term() >= bid.term
 }
 
 fn latest_term(known: [Frozen<Heartbeat>]) -> Size {
   claim every each in known {
-    term_of(each.vote) <= result and term_of(each.plan) <= result
+    term_of(each.vote) <= result and each.sits_out <= result and term_of(each.plan) <= result
   }
 
   var latest: Size = 0
   for each in known {
-    latest = max(latest, max(term_of(each.vote), term_of(each.plan)))
+    latest = max(latest, max(each.last_used_term(), term_of(each.plan)))
   }
 
   latest

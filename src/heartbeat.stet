@@ -21,7 +21,13 @@ pub data Heartbeat {
   // The plan that its author follows, which is the newest it has heard of.
   plan: Candidacy? = none,
   is_cut_off: Bool = false,  // Its author asks to be accused, since it hears too few of the fleet.
+  // If its author is a spare that has had to sit out a term, the latest that its name is pledged
+  // in.
+  sits_out: Size = 0,
 }
+
+// A bid has to be in a later term than this, to be sure of a chance at its author's vote.
+pub fn Heartbeat.last_used_term(self) -> Size { max(term_of(@vote), @sits_out) }
 
 // One broadcast: the sender's own heartbeat, and the latest that it has of every other robot, by
 // id. Sending them all each time is how they're relayed to robots with no direct link.

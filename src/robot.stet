@@ -1,7 +1,7 @@
 // The rules that each robot follows. A robot knows nothing of the links, and uses no port: its
 // driver passes in the time, and broadcasts what `beat` returns.
 import ./election
-import ./heartbeat { Heartbeat, Packet, RobotId, term_of }
+import ./heartbeat { Candidacy, Heartbeat, Packet, RobotId, term_of }
 import ./tally { Tally }
 import ./watch { Interval, Watch, deadlines_missed, is_expired }
 
@@ -31,6 +31,9 @@ pub type Robot {
   pub readonly watches: List<Watch>,  // By id. Its own is never used.
   // The accusations that it has excused, by id. These are for the report, so no restart loses them.
   pub readonly excused: List<Size>,
+  // Whom its name has backed in each term, by a vote for another or by a win of its own. A spare is
+  // bound by these, or it could make up a second majority in a term.
+  pub readonly pledges: Map<Size, RobotId> = Map(),
 }
   claim @id < @watches.size and @tally.heartbeats.size == @watches.size
   claim @excused.size == @watches.size
@@ -210,16 +213,25 @@ pub fn Robot.beat(edit self, now: Duration) -> Packet {
   own.is_cut_off = @settings.reports_cut_off() and @is_half_overdue()
   match election.next_move(@id, @preferred(), @hears_majority(), @tally.heartbeats) {
     :wait => {}
-    :vote(candidacy) => own.vote = candidacy
-    :issue_plan(candidacy) => own.plan = candidacy
+    :vote(candidacy) if @breaks_pledge(candidacy) => {
+      own.sits_out = @pledges.keys().max() else panic("it has a pledge to break")
+    }
+    :vote(candidacy) => {
+      own.vote = candidacy
+      if candidacy.candidate != @id { @pledges[candidacy.term] = candidacy.candidate }
+    }
+    :issue_plan(candidacy) => {
+      own.plan = candidacy
+      @pledges[candidacy.term] = @id
+    }
   }
 
   @publish(own)
   @tally.heartbeats
 }
 
-// Starts again from what it saved: its own heartbeat, its timeouts, and the number of each robot's
-// newest heartbeat. It accuses itself, so the restart counts even if nobody missed a heartbeat.
+// Starts again from what it saved: its own heartbeat, pledges and timeouts, and the number of each
+// robot's newest heartbeat. It accuses itself, so the restart counts even if nobody missed one.
 pub fn Robot.restart(edit self, now: Duration) {
   claim @own().vote == old @own().vote and @own().plan == old @own().plan
   claim @own().accusations
@@ -251,9 +263,15 @@ pub fn Robot.restart(edit self, now: Duration) {
 pub fn Robot.spare(self, now: Duration) -> Robot {
   var spare = copy self
   spare.restart(now)
-  spare.publish(Heartbeat { ..spare.own(), vote: none, plan: none })
+  spare.publish(Heartbeat { ..spare.own(), vote: none, plan: none, sits_out: 0 })
   spare.watches = @watches.map(watch => watch.for_spare(@settings.timeout, now))
   spare
+}
+
+// Whether its name has backed another candidate in this term, or has already won it. Only a spare
+// meets this, since any other robot's latest vote keeps it out of those terms.
+fn Robot.breaks_pledge(self, vote: Candidacy) -> Bool {
+  @pledges.get(vote.term) is some(backed) and (backed != vote.candidate or backed == @id)
 }
 
 // This isn't the same as hearing no majority, which is true of every robot that has just started.

@@ -90,8 +90,7 @@ fn elected_trio() -> List<Robot> {
 }
 
 test "three robots in a one-way ring elect the first, and follow its plan" {
-  expect elected_trio()
-    .all(each => each.own().plan == heartbeat.Candidacy { term: 1, candidate: 0 })
+  expect elected_trio().all(each => each.own().plan == Candidacy { term: 1, candidate: 0 })
 }
 
 test "a restart keeps a robot's vote" {
@@ -100,7 +99,7 @@ test "a restart keeps a robot's vote" {
   send(edit robots, 0, [2], 2s)
   send(edit robots, 2, [], 3s)
   robots[2].restart(4s)
-  expect robots[2].own().vote == heartbeat.Candidacy { term: 1, candidate: 0 }
+  expect robots[2].own().vote == Candidacy { term: 1, candidate: 0 }
 }
 
 test "a cut-off robot that accuses itself does so once for each missed deadline" {
@@ -275,7 +274,7 @@ test "a spare has no vote, and no plan until it hears of one, even under its own
   expect robots[id].own().vote is none and robots[id].own().plan is none
 
   send(edit robots, 1, [id], 5s)
-  expect robots[id].own().plan == heartbeat.Candidacy { term: 1, candidate: 0 }
+  expect robots[id].own().plan == Candidacy { term: 1, candidate: 0 }
 }
 
 test "a spare's timeouts start again from the first, and then grow as usual" {
@@ -310,4 +309,68 @@ test "a spare's first heartbeat is news, and one that its name has heard isn't" 
 
   send(edit robots, 1, [0], 4s)
   expect robots[0].watches[1].deadline == 9s and robots[0].tally.counts == [0, 1]
+}
+
+// Two robots that hear only each other take turns to beat.
+fn talk(edit robots: List<Robot>, first: RobotId, second: RobotId, rounds: Int) {
+  for _ in 0..rounds {
+    send(edit robots, first, [second], 1s)
+    send(edit robots, second, [first], 1s)
+  }
+}
+
+// Robot 0 has won term 1 with robot 1's vote. Robot 2 has done nothing but restart this many times.
+fn won_without_robot_2(restarts: Int) -> List<Robot> {
+  var robots = fleet_of(3)
+  talk(edit robots, 0, 1, rounds: 3)
+  expect robots[0].own().plan == Candidacy { term: 1, candidate: 0 }
+
+  for _ in 0..restarts { robots[2].restart(1s) }
+  robots
+}
+
+test "a spare sits out a term that its name voted in for another, and votes in the next" {
+  var robots = won_without_robot_2(restarts: 0)
+  robots[1] = robots[1].spare(1s)
+
+  // Robot 2 is the favorite once robot 0 has missed some deadlines, and it stands in term 1.
+  for second in 2..=12 {
+    send(edit robots, 1, [2], second * 1s)
+    send(edit robots, 2, [1], second * 1s)
+    expect robots[1].own().vote != Candidacy { term: 1, candidate: 2 }
+  }
+
+  expect robots[1].own().sits_out == 1
+  expect robots[1].own().plan == Candidacy { term: 2, candidate: 2 }
+}
+
+test "a spare doesn't stand in a term that its name has won, or voted in for another" {
+  var robots = won_without_robot_2(restarts: 9)
+  id = each(0, 1)
+  for _ in 0..each(1, 2) { robots[id] = robots[id].spare(1s) }
+  for second in 2..=20 {
+    send(edit robots, id, [2], second * 1s)
+    send(edit robots, 2, [id], second * 1s)
+  }
+
+  expect robots[2].own().plan == Candidacy { term: 2, candidate: id }
+}
+
+test "a spare may repeat its name's vote" {
+  var robots = won_without_robot_2(restarts: 0)
+  robots[1] = robots[1].spare(1s)
+  talk(edit robots, 0, 1, rounds: 1)
+  expect robots[1].own().vote == Candidacy { term: 1, candidate: 0 }
+  expect robots[1].own().sits_out == 0
+}
+
+test "a bid that hadn't won doesn't bind the spare" {
+  var robots = fleet_of(3)
+  send(edit robots, 2, [0], 1s)
+  send(edit robots, 0, [], 1s)
+  expect robots[0].own().vote == Candidacy { term: 1, candidate: 0 }
+
+  robots[0] = robots[0].spare(1s)
+  talk(edit robots, 0, 1, rounds: 3)
+  expect robots[0].own().plan == Candidacy { term: 1, candidate: 1 }
 }
