@@ -68,8 +68,9 @@ Each line is one of these, and `#` begins a comment. Only `robots` is required.
 | `cut ada -> bo` | Removes a link. There are none at first. |
 | `crash ada` | Stops a robot. |
 | `restart ada` | Restarts a robot, whether it's down or running. |
+| `replace ada` | Swaps in a spare under that name, whether the robot is down or running. |
 
-The last four happen at the start, or later with a prefix such as `at 2m30s`. In `link` and `cut`,
+The last five happen at the start, or later with a prefix such as `at 2m30s`. In `link` and `cut`,
 `<->` means both directions, and `*` means every robot.
 
 A robot with a dead receiver is never accused, so it becomes everyone's favorite, but no vote can

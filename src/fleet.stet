@@ -114,7 +114,7 @@ pub fn Fleet.discard(edit self, packet: PacketId) {
   _ = @packets.swap_remove(packet)
 }
 
-// Has a robot that's about to crash or restart count the deadlines that have passed.
+// Has a robot that's about to crash, restart or be replaced count the deadlines that have passed.
 pub fn Fleet.stop(edit self, id: RobotId, now: Duration) {
   require id < @robots.size
 
@@ -139,6 +139,13 @@ pub fn Fleet.restart(edit self, id: RobotId, now: Duration) {
   }
 
   @robots[id].restart(now)
+}
+
+// Launches a spare under this robot's name.
+pub fn Fleet.replace(edit self, id: RobotId, now: Duration) {
+  require id < @robots.size
+
+  @robots[id] = @robots[id].spare(now)
 }
 
 // How many accusations have really been made against a robot, whoever has heard of them.

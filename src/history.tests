@@ -63,6 +63,14 @@ fn Replay.run_millisecond(edit self, now: Duration, period: Duration) {
         @ledgers[id].restart()
         @check_deadlines(id, now)
       }
+      :change(:replace(id)) => {
+        if @is_up[id] { @stop(id, now) }
+        @is_up[id] = true
+        @robots[id] = @robots[id].spare(now)
+        for edit stopwatch in @stopwatches[id] { stopwatch.replace(@robots[id].settings, now) }
+        @ledgers[id].restart()
+        @check_deadlines(id, now)
+      }
       :arrive(packet, id) => if @is_up[id] {
         @robots[id].hear(packet, now)
         before = @stopwatches[id]

@@ -29,6 +29,8 @@ test "a bad scenario is refused, with its line" with scenarios {
       == refusal("line 3: no robot is named `b`")
     expect run_command("-", input: "robots ada bo cy\naccusation-margin 0\n")
       == refusal("line 2: expected a whole number from 1 to 1000000, not `0`")
+    expect run_command("-", input: "robots ada bo cy\nlink * -> *\nat 1m replace *\n")
+      == refusal("line 3: no robot is named `*`")
     scenarios.write_file("binary", [u8(255)])
     expect run_command("binary") == refusal("the scenario isn't UTF-8")
   })

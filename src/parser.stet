@@ -65,7 +65,7 @@ pub fn parse(text: Str) -> Scenario {
 fn Draft.read_line(edit self, words: [Str]) {
   match words {
     ["at", moment, ..] => @events.push(Event { at: read_time(moment), change: @change(words[2..]) })
-    ["at" | "link" | "cut" | "crash" | "restart", ..] => {
+    ["at" | "link" | "cut" | "crash" | "restart" | "replace", ..] => {
       @events.push(Event { at: 0s, change: @change(words) })
     }
     else => @read_setting(words[0], words[1..])
@@ -126,8 +126,9 @@ fn Draft.change(self, words: [Str]) -> Change {
     ["cut", left, arrow, right] => :cut(@routes(left, arrow, right))
     ["crash", name] => :crash(@robot(name))
     ["restart", name] => :restart(@robot(name))
+    ["replace", name] => :replace(@robot(name))
     else => fail Mistake {
-      message: "expected `link A -> B`, `cut A -> B`, `crash A` or `restart A`, after any `at TIME`",
+      message: "expected `link A -> B`, `cut A -> B`, `crash A`, `restart A` or `replace A`, after any `at TIME`",
     }
   }
 }

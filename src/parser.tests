@@ -110,3 +110,13 @@ test "a margin is one whole number from 1 to 1000000, and is given once at most"
     == "3: `accusation-margin` is given twice"
   expect complaint("robots a\nat 1m accusation-margin 3").starts_with("2: expected `link A -> B`")
 }
+
+test "`replace` names one robot, at the start or later" {
+  expect parse("robots a b\nat 2m replace a\nreplace b").events
+    == [Event { at: 0s, change: :replace(1) }, Event { at: 2m, change: :replace(0) }]
+
+  start = "robots a b\n{each("", "at 1m ")}replace"
+  expect complaint("{start} c") == "2: no robot is named `c`"
+  expect complaint("{start} *") == "2: no robot is named `*`"
+  expect complaint("{start}{each("", " a b")}").starts_with("2: expected `link A -> B`")
+}

@@ -26,6 +26,7 @@ pub type Change =
   | cut(routes: List<Route>)
   | crash(RobotId)
   | restart(RobotId)
+  | replace(RobotId)
 
 // One direction between two robots.
 pub data Route { from: RobotId, to: RobotId }

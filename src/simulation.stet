@@ -135,10 +135,10 @@ fn Simulation.apply(edit self, change: Change, now: Duration) {
       @is_running[id] = false
       @history.observe(@fleet, id, @is_running[id], now)
     }
-    :restart(id) => {
+    :restart(id) | :replace(id) => {
       if @is_running[id] { @fleet.stop(id, now) }
       @is_running[id] = true
-      @fleet.restart(id, now)
+      if change is :replace(_) { @fleet.replace(id, now) } else { @fleet.restart(id, now) }
       @history.observe(@fleet, id, @is_running[id], now)
     }
   }

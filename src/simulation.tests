@@ -261,10 +261,10 @@ test "a heartbeat that a robot had before it restarted doesn't bring a dead robo
   expect outcome.fleet.robots[1].watches[0].timeout == 8s
 }
 
-test "deadlines that pass just before a robot crashes or restarts are still accused" {
+test "deadlines that pass just before a robot crashes, restarts or is replaced are still accused" {
   // b hears nothing, and doesn't beat before the end. a misses deadlines at 10s, 20s and 30s.
   slow = "robots a b\nheartbeat 1h\ntimeout 10s\nduration 36s"
-  outcome = simulate_text("{slow}\nat 35s {each("crash", "restart")} b")
+  outcome = simulate_text("{slow}\nat 35s {each("crash", "restart", "replace")} b")
   expect outcome.fleet.robots[1].own().sequence == 0
   expect outcome.fleet.accusations_against(0) == 3
 }

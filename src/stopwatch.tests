@@ -44,3 +44,7 @@ pub fn Stopwatch.hear(edit self, heard: Heartbeat) {
 pub fn Stopwatch.restart(edit self, now: Duration) {
   self = Stopwatch { timeout: @timeout, step: @step, started_at: now, missed: @missed, seen: @seen }
 }
+
+pub fn Stopwatch.replace(edit self, settings: Settings, now: Duration) {
+  self = Stopwatch { ..Stopwatch.new(settings), started_at: now, missed: @missed, seen: @seen }
+}

@@ -370,3 +370,290 @@ test "each cut-off heartbeat is accused once by each robot, despite echoes and a
 
     """
 }
+
+test "a spare is launched for a robot that's down, and counts as a restart" {
+  text = """
+    robots ada bo cy
+    duration 4m
+    link * -> *
+    at 1m crash cy
+    at 2m replace cy
+    """
+  expect report_for(text) == """
+    3 robots for 4:00, with seed 1
+
+    Stable leader (· none, ~ changed)
+             ··~AAAAAAAAAAAAAAAAAAAAAAAAAAAAAAAAAAAAAAAAAAAAAAAAAAAAAAAAAAAAAAAAAAAAA
+    Whom each robot prefers (· it's down, ~ changed)
+      A ada  AAAAAAAAAAAAAAAAAAAAAAAAAAAAAAAAAAAAAAAAAAAAAAAAAAAAAAAAAAAAAAAAAAAAAAAA
+      B bo   AAAAAAAAAAAAAAAAAAAAAAAAAAAAAAAAAAAAAAAAAAAAAAAAAAAAAAAAAAAAAAAAAAAAAAAA
+      C cy   AAAAAAAAAAAAAAAAAA··················AAAAAAAAAAAAAAAAAAAAAAAAAAAAAAAAAAAA
+    New accusations against each robot (· none, █ 2)
+      A ada  ········································································
+      B bo   ········································································
+      C cy   ····················█·▄▄·█·▄▄▄▄·█·▄▄▄···································
+             |0:00             |1:00             |2:00             |3:00             |4:00
+
+    Terms won
+      term  leader  plan issued
+         1  ada        0:07.405
+
+    Stable periods
+      term  leader      from    to    length
+         1  ada     0:07.905  4:00  3:52.095
+
+    At the end
+      robot  accusations  restarts  hears  prefers  follows
+      ada              0         0      3  ada      term 1
+      bo               0         0      3  ada      term 1
+      cy              15         1      3  ada      term 1
+
+    Leadership was stable for 96.7% of the run.
+    The longest time with no stable leader was 0:07.905, from 0:00.
+    At the end, ada leads in term 1.
+
+    """
+}
+
+test "a spare that hears nobody follows no plan" {
+  text = """
+    robots ada bo cy
+    duration 2m
+    when-cut-off accuse-self
+    link * -> *
+    at 1m cut * -> cy
+    at 1m5s replace cy
+    """
+  expect report_for(text) == """
+    3 robots for 2:00, with seed 1
+
+    Stable leader (· none, ~ changed)
+             ····~AAAAAAAAAAAAAAAAAAAAAAAAAAAAAAAAAAAAAAAAAAAAAAAAAAAAAAAAAAAAAAAAAAA
+    Whom each robot prefers (· it's down, ~ changed)
+      A ada  AAAAAAAAAAAAAAAAAAAAAAAAAAAAAAAAAAAAAAAAAAAAAAAAAAAAAAAAAAAAAAAAAAAAAAAA
+      B bo   AAAAAAAAAAAAAAAAAAAAAAAAAAAAAAAAAAAAAAAAAAAAAAAAAAAAAAAAAAAAAAAAAAAAAAAA
+      C cy   AAAAAAAAAAAAAAAAAAAAAAAAAAAAAAAAAAAAAAAAAAAAAAAAAAAAAAAAAAAAAAAAAAAAAAAA
+    New accusations against each robot (· none, █ 2)
+      A ada  ········································································
+      B bo   ········································································
+      C cy   ·······································▄···█····█····█····█····█···█····
+             |0:00             |0:30             |1:00             |1:30             |2:00
+
+    Terms won
+      term  leader  plan issued
+         1  ada        0:07.405
+
+    Stable periods
+      term  leader      from    to    length
+         1  ada     0:07.905  2:00  1:52.095
+
+    At the end
+      robot  accusations  restarts  hears  prefers  follows
+      ada              0         0      3  ada      term 1
+      bo               0         0      3  ada      term 1
+      cy              13         1      1  ada      no plan
+
+    Leadership was stable for 93.4% of the run.
+    The longest time with no stable leader was 0:07.905, from 0:00.
+    At the end, ada leads in term 1.
+
+    """
+}
+
+test "a spare's timeouts start again, so a lost leader is replaced as quickly as at first" {
+  text = """
+    robots ada bo cy
+    duration 6m
+    timeout-step 1m
+    link * -> *
+    at 10s restart bo
+    at 14s restart bo
+    at 18s restart bo
+    at 22s restart cy
+    at 26s restart cy
+    at 30s restart cy
+    at 1m cut ada -> *
+    at 1m10s link ada -> *
+    at 2m replace cy
+    at 3m crash ada
+    """
+  expect report_for(text) == """
+    3 robots for 6:00, with seed 1
+
+    Stable leader (· none, ~ changed)
+             ·~AAAAAAAAAAAAAAAAAAAAAAAAAAAAAAAAAA····~BBBBBBBBBBBBBBBBBBBBBBBBBBBBBBB
+    Whom each robot prefers (· it's down, ~ changed)
+      A ada  AAAAAAAAAAAAAAAAAAAAAAAAAAAAAAAAAAAA····································
+      B bo   AAAAAAAAAAAAAAAAAAAAAAAAAAAAAAAAAAAAAAA~BBBBBBBBBBBBBBBBBBBBBBBBBBBBBBBB
+      C cy   AAAAAAAAAAAAAAAAAAAAAAAA~AAAAAAAAAAAAAA~BBBBBBBBBBBBBBBBBBBBBBBBBBBBBBBB
+    New accusations against each robot (· none, █ 2)
+      A ada  ·············█·······················▄·▄·▄▄·▄▄·▄·█▄·▄▄·▄·▄▄·▄▄·█·▄▄·▄▄·▄
+      B bo   ··█▄····································································
+      C cy   ····▄▄▄·················▄···············································
+             |0:00             |1:30             |3:00             |4:30             |6:00
+
+    Terms won
+      term  leader  plan issued
+         1  ada        0:07.405
+         2  bo         3:23.040
+
+    Stable periods
+      term  leader      from    to    length
+         1  ada     0:07.905  3:00  2:52.095
+         2  bo      3:23.540  6:00  2:36.460
+
+    At the end
+      robot  accusations  restarts  hears  prefers  follows
+      ada             26         0      -  (down)   -
+      bo               3         3      2  bo       term 2
+      cy               4         4      2  bo       term 2
+
+    Leadership was stable for 91.2% of the run.
+    The longest time with no stable leader was 0:23.540, from 3:00.
+    At the end, bo leads in term 2.
+
+    """
+}
+
+test "replacing the leader counts against it, so another takes over" {
+  text = """
+    robots ada bo cy
+    duration 2m
+    link * -> *
+    at 1m replace ada
+    """
+  expect report_for(text) == """
+    3 robots for 2:00, with seed 1
+
+    Stable leader (· none, ~ changed)
+             ····~AAAAAAAAAAAAAAAAAAAAAAAAAAAAAAA····~BBBBBBBBBBBBBBBBBBBBBBBBBBBBBBB
+    Whom each robot prefers (· it's down, ~ changed)
+      A ada  AAAAAAAAAAAAAAAAAAAAAAAAAAAAAAAAAAAABBBBBBBBBBBBBBBBBBBBBBBBBBBBBBBBBBBB
+      B bo   AAAAAAAAAAAAAAAAAAAAAAAAAAAAAAAAAAAAA~BBBBBBBBBBBBBBBBBBBBBBBBBBBBBBBBBB
+      C cy   AAAAAAAAAAAAAAAAAAAAAAAAAAAAAAAAAAAAA~BBBBBBBBBBBBBBBBBBBBBBBBBBBBBBBBBB
+    New accusations against each robot (· none, █ 1)
+      A ada  ····································█···································
+      B bo   ········································································
+      C cy   ········································································
+             |0:00             |0:30             |1:00             |1:30             |2:00
+
+    Terms won
+      term  leader  plan issued
+         1  ada        0:07.405
+         2  bo         1:07.040
+
+    Stable periods
+      term  leader      from    to    length
+         1  ada     0:07.905  1:00  0:52.095
+         2  bo      1:07.540  2:00  0:52.460
+
+    At the end
+      robot  accusations  restarts  hears  prefers  follows
+      ada              1         1      3  bo       term 2
+      bo               0         0      3  bo       term 2
+      cy               0         0      3  bo       term 2
+
+    Leadership was stable for 87.1% of the run.
+    The longest time with no stable leader was 0:07.905, from 0:00.
+    At the end, bo leads in term 2.
+
+    """
+}
+
+test "a spare leads by the plan that was issued under its name" {
+  text = """
+    robots ada bo cy
+    duration 4m
+    link * -> *
+    at 20s crash bo
+    at 50s restart bo
+    at 1m10s crash cy
+    at 1m40s restart cy
+    at 3m replace ada
+    """
+  expect report_for(text) == """
+    3 robots for 4:00, with seed 1
+
+    Stable leader (· none, ~ changed)
+             ··~AAAAAAAAAAAAAAAAAAAAAAAAAAAAAAAAAAAAAAAAAAAAAAAAAAA~AAAAAAAAAAAAAAAAA
+    Whom each robot prefers (· it's down, ~ changed)
+      A ada  AAAAAAAAAAAAAAAAAAAAAAAAAAAAAAAAAAAAAAAAAAAAAAAAAAAAAAAAAAAAAAAAAAAAAAAA
+      B bo   AAAAAA·········AAAAAAAAAAAAAAAAAAAAAAAAAAAAAAAAAAAAAAAAAAAAAAAAAAAAAAAAA
+      C cy   AAAAAAAAAAAAAAAAAAAAA·········AAAAAAAAAAAAAAAAAAAAAAAAAAAAAAAAAAAAAAAAAA
+    New accusations against each robot (· none, █ 2)
+      A ada  ······················································▄·················
+      B bo   ········█·█··█·▄························································
+      C cy   ·······················█·▄▄·█·▄·········································
+             |0:00             |1:00             |2:00             |3:00             |4:00
+
+    Terms won
+      term  leader  plan issued
+         1  ada        0:07.405
+
+    Stable periods
+      term  leader      from    to    length
+         1  ada     0:07.905  3:00  2:52.095
+         1  ada     3:01.540  4:00  0:58.460
+
+    At the end
+      robot  accusations  restarts  hears  prefers  follows
+      ada              1         1      3  ada      term 1
+      bo               7         1      3  ada      term 1
+      cy               7         1      3  ada      term 1
+
+    Leadership was stable for 96.0% of the run.
+    The longest time with no stable leader was 0:07.905, from 0:00.
+    At the end, ada leads in term 1.
+
+    """
+}
+
+test "each replacement counts once, even at the start, twice at once or above the ceiling" {
+  text = """
+    robots ada bo cy
+    duration 3m
+    accusation-margin 1
+    link * -> *
+    replace bo
+    at 20s crash cy
+    at 1m replace cy
+    at 1m30s replace bo
+    at 1m30s replace bo
+    at 3m replace ada
+    """
+  expect report_for(text) == """
+    3 robots for 3:00, with seed 1
+    The run ends before 1 of the scenario's events.
+
+    Stable leader (· none, ~ changed)
+             ···~AAAAAAAAAAAAAAAAAAAAAAAAAAAAAAAAAAAAAAAAAAAAAAAAAAAAAAAAAAAAAAAAAAAA
+    Whom each robot prefers (· it's down, ~ changed)
+      A ada  AAAAAAAAAAAAAAAAAAAAAAAAAAAAAAAAAAAAAAAAAAAAAAAAAAAAAAAAAAAAAAAAAAAAAAAA
+      B bo   AAAAAAAAAAAAAAAAAAAAAAAAAAAAAAAAAAAAAAAAAAAAAAAAAAAAAAAAAAAAAAAAAAAAAAAA
+      C cy   AAAAAAAA················AAAAAAAAAAAAAAAAAAAAAAAAAAAAAAAAAAAAAAAAAAAAAAAA
+    New accusations against each robot (· none, █ 2)
+      A ada  ········································································
+      B bo   ▄···································█···································
+      C cy   ···········█············▄···············································
+             |0:00             |0:45             |1:30             |2:15             |3:00
+
+    Terms won
+      term  leader  plan issued
+         1  ada        0:07.405
+
+    Stable periods
+      term  leader      from    to    length
+         1  ada     0:07.905  3:00  2:52.095
+
+    At the end
+      robot  accusations  excused  restarts  hears  prefers  follows
+      ada              0        0         0      3  ada      term 1
+      bo               3        0         3      3  ada      term 1
+      cy               3        8         1      3  ada      term 1
+
+    Leadership was stable for 95.6% of the run.
+    The longest time with no stable leader was 0:07.905, from 0:00.
+    At the end, ada leads in term 1.
+
+    """
+}
