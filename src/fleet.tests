@@ -10,6 +10,13 @@ type Model {
   votes: Map<(RobotId, Size), RobotId> = Map(),  // The candidate, by voter and term.
 }
 
+// Nobody is left to win by the bids that a robot hadn't won when it was replaced.
+fn Model.withdraw_bids(edit self, id: RobotId, wins: [Candidacy]) {
+  @votes.retain((key, candidate) => {
+    key.0 != id or candidate != id or wins.has(Candidacy { term: key.1, candidate })
+  })
+}
+
 // Notes the accusations and the vote that a robot has just made.
 fn Model.observe(edit self, actor: Robot) {
   for accused, count in actor.own().accusations {
@@ -44,6 +51,7 @@ fn run_against_model(
   size: Size,
   when_cut_off: robot.Blame,
   margin: robot.Margin? = none,
+  has_spares: Bool = false,
 ) -> Int {
   var rng = random.new(seed), now = 0s
   var fleet = Fleet.new(size, Settings { timeout: 2s, timeout_step: 100ms, when_cut_off, margin })
@@ -52,7 +60,12 @@ fn run_against_model(
     now += rng.below(100) * 1ms
     id = rng.below(size)
     roll = rng.below(100)
-    if roll < 2 {
+    if has_spares and 1 <= roll < 6 {
+      fleet.replace(id, now)
+      model.known[id].clear()
+      model.withdraw_bids(id, fleet.wins)
+      expect fleet.robots[id].own().vote is none and fleet.robots[id].own().plan is none
+    } else if roll < 2 {
       fleet.restart(id, now)
       model.known[id].clear()
     } else if roll < 40 or model.packets.is_empty() {
@@ -92,6 +105,18 @@ test "so they do with a margin" (
   _ = run_against_model(seed, size, blame, margin)
 }
 
+test "so they do with spares, and no term is won twice" (
+  seed: Int,
+  size: SmallFleet,
+  blame: robot.Blame,
+) {
+  _ = run_against_model(seed, size, blame, has_spares: true)
+}
+
 test "those runs have many elections in them" {
   expect List.filled_by(10, seed => run_against_model(seed, 4, :accuse_others)).sum() >= 20
+  expect List
+      .filled_by(10, seed => run_against_model(seed, 3, :accuse_others, has_spares: true))
+      .sum()
+    >= 20
 }

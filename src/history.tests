@@ -182,6 +182,11 @@ test "so it does with a margin" (seed: Int, margin: SmallMargin) {
   check_against_replay(busy_scenario(seed, margin))
 }
 
+test "so it does with spares" (seed: Int, margin: SmallMargin) {
+  scenario = busy_scenario(seed, if each(false, true) { margin } else { none }, has_spares: true)
+  check_against_replay(scenario)
+}
+
 test "with a margin, those runs excuse accusations and have robots that are cut off" {
   fleets = List.filled_by(40, seed => simulation.run(busy_scenario(seed, 3)).fleet)
   expect fleets.count(each => each.excused_against(0) > 0) >= 10

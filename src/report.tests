@@ -55,7 +55,8 @@ fn rows_under(report: Str, title: Str) -> List<Text> {
 
 test "each robot's row says how that robot ended" (seed: Int, margin: SmallMargin) {
   has_margin = each(false, true)
-  scenario = busy_scenario(seed, if has_margin { margin } else { none })
+  scenario =
+    busy_scenario(seed, if has_margin { margin } else { none }, has_spares: each(false, true))
   outcome = simulation.run(scenario)
   events = scenario.events.filter(event => event.at < scenario.duration).map(event => event.change)
   fleet = outcome.fleet.robots
@@ -64,10 +65,11 @@ test "each robot's row says how that robot ended" (seed: Int, margin: SmallMargi
     id = robot.id
     accusations = fleet.sum(accuser => accuser.own().accusations[id])
     excused = if has_margin { " {fleet.sum(accuser => accuser.excused[id])}" } else { "" }
-    start = "r{id} {accusations}{excused} {events.count(change => change == :restart(id))}"
-    if events.last_where(change => change == :crash(id) or change == :restart(id)) == :crash(id) {
-      return "{start} - (down) -"
-    }
+    own_events = events.filter(
+      change => change is :crash(named) | :restart(named) | :replace(named) and named == id
+    )
+    start = "r{id} {accusations}{excused} {own_events.count(change => change != :crash(id))}"
+    if own_events.last() == :crash(id) { return "{start} - (down) -" }
 
     heard = fleet.count(other => other.id == id or robot.watches[other.id].state is :on_time)
     follows = if robot.own().plan is some(plan) { "term {plan.term}" } else { "no plan" }

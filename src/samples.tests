@@ -22,7 +22,7 @@ pub const run_ms = 360  // So there's one sample for each millisecond.
 pub type SmallMargin = Int where 1 <= it <= 6
 
 // Everything happens within a few milliseconds of everything else, so ties are common.
-pub fn busy_scenario(seed: Int, margin: Margin? = none) -> Scenario {
+pub fn busy_scenario(seed: Int, margin: Margin? = none, has_spares: Bool = false) -> Scenario {
   var rng = random.new(seed)
   size = rng.between(2, 5)
   var text = """
@@ -40,7 +40,7 @@ pub fn busy_scenario(seed: Int, margin: Margin? = none) -> Scenario {
     id = rng.below(size)
     change = match rng.below(7) {
       0 => "crash r{id}"
-      1 | 2 => "restart r{id}"
+      1 | 2 => if has_spares and rng.chance(0.7) { "replace r{id}" } else { "restart r{id}" }
       3 => "cut r{id} -> *"
       4 => "cut * -> r{id}"
       else => "link r{id} <-> * delay 1ms..{rng.between(1, 15)}ms"

@@ -166,7 +166,8 @@ test "after any trouble, the least accused leads once all are back in touch" (
   seed: Int,
   margin: SmallMargin,
 ) {
-  busy = busy_scenario(seed, if each(false, true) { margin } else { none })
+  has_spares = each(false, true)
+  busy = busy_scenario(seed, if each(false, true) { margin } else { none }, has_spares)
   ids = List.filled_by(busy.names.size, id => id)
   repairs = parser.parse("""
     robots {busy.names.join(" ")}
@@ -295,4 +296,44 @@ test "with a margin, the time to replace a leader doesn't depend on how long the
   // Three or more accuse a in each 8s timeout, and an election then takes five beats at most.
   gap = outcome.history.leadership.span_at(crash * 1m)
   expect gap.value is none and gap.to <= crash * 1m + (margin + 5).ceil_div(3) * 8s + 10s
+}
+
+// a wins term 1 with b's vote, while c is out of touch. From 1m, c and one spare are on their own.
+// The links are cut a little earlier, so that no packet in the water tells the spare of a's plan.
+fn spare_meets_outsider(name: Str, more_lines: Str) -> Outcome {
+  simulate_text("""
+    robots a b c
+    link a <-> b
+    at 59s cut * -> *
+    at 1m replace {name}
+    at 1m link {name} <-> c
+    {more_lines}
+    """)
+}
+
+test "a spare doesn't give a term a second winner, and the fleet still gets a leader" (seed: Int) {
+  name = each("a", "b")
+  late_start = each("", "crash c\nat 1m restart c")
+  outcome = spare_meets_outsider(name, "seed {seed}\n{late_start}")
+  expect outcome.fleet.wins.map(win => win.term) == [1, 2]
+  expect outcome.leaders().size == 2 and outcome.final_leader() is not none
+}
+
+test "a fleet that's all replaced at once goes on from its latest term" (seed: Int) {
+  outcome = simulate_text("""
+    robots a b c
+    link * -> *
+    at 1m restart a
+    at 2m restart b
+    at 3m crash a
+    at 3m crash b
+    at 3m crash c
+    at 4m replace a
+    at 4m replace b
+    at 4m replace c
+    seed {seed}
+    """)
+  expect outcome.fleet.wins.map(win => (win.term, win.candidate))
+    == [(1, 0), (2, 1), (3, 2), (4, 2)]
+  expect outcome.history.stable_periods().last() is some(period) and 4m < period.from < 4m + 15s
 }
