@@ -69,6 +69,8 @@
 - The report's `excused` includes what a robot excused of itself, and before a restart.
 - Of two equally long times with no stable leader, the report gives the earlier. The start and the
   end of the run count.
+- If a run ends with a majority behind a plan that its leader's spare hasn't heard of yet, there's
+  no stable leader, and the report's last line gives that reason.
 - Events at the same time happen in the order of their lines, before any robot acts. Those at or
   after the end don't happen, and the report says how many there were.
 - A packet that's already in the water still arrives if its link is cut or its sender crashes. One

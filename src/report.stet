@@ -1,7 +1,7 @@
 // The results of a run, as text.
 import unicode
 import ./election
-import ./heartbeat { RobotId }
+import ./heartbeat { RobotId, term_of }
 import ./scenario { Scenario }
 import ./simulation { Outcome }
 import ./text_chart
@@ -109,15 +109,17 @@ fn ending(scenario: Scenario, outcome: Outcome) -> Text {
   start = "At the end, a majority prefers {scenario.names[id]}"
   stances = outcome.history.stances
   own = stances[id] else return "{start}, which is down."
-  followers = stances.count(stance => stance?.preferred == id and stance?.plan?.candidate == id)
+  followers = stances.filter(stance => stance?.preferred == id and stance?.plan?.candidate == id)
   if own.preferred != id {
     "{start}, which itself prefers {scenario.names[own.preferred]}."
   } else if not outcome.fleet.robots[id].hears_majority() {
     "{start}, which hears too few robots to collect their votes."
-  } else if election.is_majority(followers, stances.size) {
-    "{start}, but some still follow an old plan from it."
-  } else {
+  } else if not election.is_majority(followers.size, stances.size) {
     "{start}, but isn't yet following a plan from it."
+  } else if followers.any(stance => term_of(stance?.plan) > term_of(own.plan)) {
+    "{start}, a spare that hasn't yet heard of the latest plan under its name."
+  } else {
+    "{start}, but some still follow an old plan from it."
   }
 }
 

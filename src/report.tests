@@ -175,6 +175,10 @@ fn true_endings(outcome: Outcome) -> List<Text> {
       endings.push("{start}, but some still follow an old plan from it.")
     }
 
+    if plans.any(plan => plan.term > heartbeat.term_of(robot.own().plan)) {
+      endings.push("{start}, a spare that hasn't yet heard of the latest plan under its name.")
+    }
+
     return endings
   }
 
@@ -193,15 +197,30 @@ const superseded = """
 
   """
 
+// r0 is replaced just after it wins, and its spare has only heard heartbeats from before that.
+const uninformed_spare = """
+  robots r0 r1 r2
+  link * -> * delay 3s
+  link r0 -> *
+  duration 15s
+  restart r1
+  restart r2
+  at 12s replace r0
+  """
+
 test "whenever a run ends with no leader, the reason that's given is true" {
   var runs: List<Scenario> = [
     parser.parse(superseded + "restart r2\nrestart r3\nrestart r4\n".repeat(2)),
+    parser.parse(uninformed_spare),
   ]
 
   // Some of these states are brief, so each run is cut short just after each possible event.
   for seed in 0..100 {
     for ms in 1..run_ms by 10 {
       runs.push(Scenario { ..busy_scenario(seed), duration: ms * 1ms })
+      if seed < 30 {
+        runs.push(Scenario { ..busy_scenario(seed, has_spares: true), duration: ms * 1ms })
+      }
     }
   }
 
@@ -214,7 +233,7 @@ test "whenever a run ends with no leader, the reason that's given is true" {
     reasons.add(reason.bytes.filter(byte => not byte.is_digit()).utf8_lossy())
   }
 
-  expect reasons.size == 6  // Each kind of reason came up.
+  expect reasons.size == 7  // Each kind of reason came up.
 }
 
 const mission: [u8] = embed "../examples/mission.txt"
