@@ -30,6 +30,7 @@ pub fn next_move(
     plan.candidate == id and preferred == id and plan.term > term_of(known[id].plan)
   }
 
+  claim if result is :issue_plan(plan) { known[id].vote == plan }
   claim if result is :issue_plan(plan) { 2 * known.count(each => each.vote == plan) > known.size }
 
   if preferred == id { campaign(id, hears_majority, known) } else { support(id, preferred, known) }

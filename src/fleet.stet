@@ -1,10 +1,10 @@
 // All of the robots, and the packets that are in the water between them. The claims here hold
 // however a driver calls it, so they hold on any network: it may deliver a packet to any robot at
-// any time, any number of times or never, and restart any robot.
+// any time, any number of times or never, and restart or replace any robot.
 part proofs/fleet
 
 import ./heartbeat { Candidacy, Heartbeat, Packet, RobotId }
-import ./robot { Robot, Settings, accusations_allowed, accused_on_hearing, accused_the_late }
+import ./robot { Robot, Settings, accusations_allowed, accused_on_hearing, accused_the_late, backs }
 
 pub type PacketId = Size
 
@@ -13,20 +13,27 @@ pub type Fleet {
   pub readonly wins: List<Candidacy> = [],  // Every plan that has been issued, in order.
   pub readonly packets: Map<PacketId, Packet> = Map(),
   next_packet: PacketId = 0,
-  // Every vote that each robot has ever cast, by id.
+  // Every vote that each robot has cast since it was launched, by id.
   votes_cast: ProofOnly<List<List<Candidacy>>>,
 }
   claim @votes_cast.size == @robots.size
   claim every id, robot in @robots { robot.id == id and robot.watches.size == @robots.size }
   // No robot votes for two candidates in one term, even across a restart.
   claim every id, votes in @votes_cast { is_one_per_term(votes, @robots[id].own().vote) }
-  // Each plan had the votes of a majority.
-  claim every win in @wins { has_majority(@votes_cast, win) }
-  // Whatever a robot knows or a packet carries, its author really said.
-  claim every robot in @robots {
-    is_genuine(robot.tally.heartbeats, @robots, @votes_cast, @wins)
+  claim every id, votes in @votes_cast {
+    if @robots[id].own().vote is some(vote) { votes.has(vote) }
   }
-  claim every _, packet in @packets { is_genuine(packet, @robots, @votes_cast, @wins) }
+  claim every each in @robots { robot.is_vote_in_order(each) }
+  // Each plan had the votes of a majority, and no spare has gone back on one of them.
+  claim every win in @wins { has_majority(@robots, win) }
+  // No plan is issued twice, even by a spare that hasn't heard of it.
+  claim every win in @wins { @wins.count(each => each == win) == 1 }
+  claim every win in @wins {
+    win.candidate < @robots.size and backs(@robots[win.candidate], win)
+  }
+  // Whatever a robot knows or a packet carries, its author really said.
+  claim every robot in @robots { is_genuine(robot.tally.heartbeats, @robots, @wins) }
+  claim every _, packet in @packets { is_genuine(packet, @robots, @wins) }
 
 spec fn is_one_per_term(votes: [Candidacy], latest: Candidacy?) -> Bool {
   every vote in votes {
@@ -35,26 +42,19 @@ spec fn is_one_per_term(votes: [Candidacy], latest: Candidacy?) -> Bool {
   }
 }
 
-spec fn has_majority(votes_cast: [List<Candidacy>], bid: Candidacy) -> Bool {
-  2 * votes_cast.count(votes => votes.has(bid)) > votes_cast.size
+spec fn has_majority(robots: [Robot], bid: Candidacy) -> Bool {
+  2 * robots.count(voter => backs(voter, bid)) > robots.size
 }
 
-spec fn is_genuine(
-  heartbeats: [Frozen<Heartbeat>],
-  robots: [Robot],
-  votes_cast: [List<Candidacy>],
-  wins: [Candidacy],
-) -> Bool {
+spec fn is_genuine(heartbeats: [Frozen<Heartbeat>], robots: [Robot], wins: [Candidacy]) -> Bool {
   heartbeats.size == robots.size
-    and votes_cast.size == robots.size
-    and every author, each in heartbeats {
-      is_backed(each.value, robots[author].own(), votes_cast[author], wins)
-    }
+    and every author, each in heartbeats { is_backed(each.value, robots[author], wins) }
 }
 
-// The vote was cast, the plan was won, and the accusations have been made.
-spec fn is_backed(said: Heartbeat, own: Heartbeat, votes: [Candidacy], wins: [Candidacy]) -> Bool {
-  (if said.vote is some(vote) { votes.has(vote) })
+// A vote for another was cast and pledged, the plan was won, and the accusations have been made.
+spec fn is_backed(said: Heartbeat, author: Robot, wins: [Candidacy]) -> Bool {
+  own = author.own()
+  (if said.vote is some(vote) { vote.candidate == author.id or backs(author, vote) })
     and (if said.plan is some(plan) { wins.has(plan) })
     and said.accusations.size == own.accusations.size
     and every accused, count in said.accusations { count <= own.accusations[accused] }
@@ -86,12 +86,12 @@ pub fn Fleet.beat(edit self, id: RobotId, now: Duration) -> PacketId {
   }
 
   if own.plan is some(plan) and own.plan != followed {
-    proof known_votes_were_cast(before.robots[id].tally.heartbeats, before.votes_cast, plan)
+    proof known_votes_were_cast(before.robots[id].tally.heartbeats, @robots, plan)
     @wins.push(plan)
   }
 
-  prove every win in @wins { has_majority(@votes_cast, win) } by {
-    majority_lasts(before.votes_cast, @votes_cast, win)
+  prove every win in @wins { has_majority(@robots, win) } by {
+    majority_lasts(before.robots, @robots, win)
   }
 
   @packets[@next_packet] = packet
@@ -145,7 +145,15 @@ pub fn Fleet.restart(edit self, id: RobotId, now: Duration) {
 pub fn Fleet.replace(edit self, id: RobotId, now: Duration) {
   require id < @robots.size
 
+  claim only_changed(old @robots, @robots, id)
+
+  // It counts once against that name, and takes no accusation away from any.
+  claim every accused in 0..@robots.size {
+    made_against(@robots, accused) == made_against(old @robots, accused) + Int(accused == id)
+  }
+
   @robots[id] = @robots[id].spare(now)
+  @votes_cast = proof_only(@votes_cast.with_item_at(id, []))
 }
 
 // How many accusations have really been made against a robot, whoever has heard of them.
@@ -178,15 +186,15 @@ pub proof fn one_winner_in_a_term(fleet: Fleet, first: Candidacy, second: Candid
 
   claim first.candidate == second.candidate
 
-  // Two majorities share a robot, and that robot cast only one vote in the term.
-  counts_overlap(fleet.votes_cast, votes => votes.has(first), votes => votes.has(second))
+  // Two majorities share a name, and that name has only one pledge in the term.
+  counts_overlap(fleet.robots, voter => backs(voter, first), voter => backs(voter, second))
 }
 
 pub proof fn plans_have_a_majority(fleet: Fleet, id: RobotId) {
   require id < fleet.robots.size
 
   claim if fleet.robots[id].own().plan is some(plan) {
-    fleet.wins.has(plan) and has_majority(fleet.votes_cast, plan)
+    fleet.wins.has(plan) and has_majority(fleet.robots, plan)
   }
 }
 

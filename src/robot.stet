@@ -59,6 +59,7 @@ pub fn Robot.new(id: RobotId, fleet_size: Size, settings: Settings) -> Robot {
 
   claim every each in result.tally.heartbeats { each.value == heartbeat.blank(fleet_size) }
   claim every count in result.excused { count == 0 }
+  claim result.pledges.is_empty()
 
   Robot {
     id,
@@ -206,6 +207,16 @@ pub fn Robot.beat(edit self, now: Duration) -> Packet {
       and plan.term > term_of(old @own().plan)
       and 2 * (old @tally).heartbeats.count(each => each.vote == plan) > @watches.size)
 
+  // It breaks no pledge, makes none without a vote, and doesn't win a term that's pledged already.
+  claim if is_vote_in_order(old self) { is_vote_in_order(self) and keeps_pledges(old self, self) }
+  claim every term, candidate in @pledges {
+    (old @pledges).get(term) == candidate or @own().vote == Candidacy { term, candidate }
+  }
+
+  claim if @own().plan is some(plan) and @own().plan != old @own().plan {
+    backs(self, plan) and if is_vote_in_order(old self) { not (old @pledges).has(plan.term) }
+  }
+
   @accuse_the_late(now)
 
   var own = copy @own()
@@ -261,6 +272,24 @@ pub fn Robot.restart(edit self, now: Duration) {
 // The robot that's launched under this one's name. It's as if this one had restarted, except that
 // it wasn't there for the earlier elections, or for the mistakes that lengthened the timeouts.
 pub fn Robot.spare(self, now: Duration) -> Robot {
+  claim result.id == @id and result.settings == @settings and result.watches.size == @watches.size
+  claim result.own().vote is none and result.own().plan is none and result.own().sits_out == 0
+  claim every other, watch in @watches {
+    is_fresh(result.watches[other], @settings.timeout, now)
+      and result.watches[other].sequence == watch.sequence
+  }
+
+  claim every author, each in result.tally.heartbeats {
+    author == @id or each.value == heartbeat.blank(@watches.size)
+  }
+
+  // The rest goes with the name.
+  claim result.own().accusations
+    == @own().accusations.with_item_at(@id, @own().accusations[@id] + 1)
+  claim result.excused == @excused and identical(result.pledges, @pledges)
+  claim result.own().sequence == @own().sequence
+  claim result.own().restarts == @own().restarts + 1 and result.own().started_at == now
+
   var spare = copy self
   spare.restart(now)
   spare.publish(Heartbeat { ..spare.own(), vote: none, plan: none, sits_out: 0 })
@@ -396,6 +425,25 @@ fn Robot.publish(edit self, take own: Heartbeat) { @tally.put(@id, Frozen.of(own
 
 pub spec fn newer(held: Frozen<Heartbeat>, heard: Frozen<Heartbeat>) -> Frozen<Heartbeat> {
   if heard.sequence > held.sequence { heard } else { held }
+}
+
+// This robot's name has voted for the bid, and is pledged to it.
+pub spec fn backs(robot: Robot, bid: Candidacy) -> Bool {
+  robot.pledges.get(bid.term) == bid.candidate
+}
+
+pub spec fn keeps_pledges(before: Robot, after: Robot) -> Bool {
+  every term, candidate in before.pledges { after.pledges.get(term) == candidate }
+}
+
+// A vote for another is pledged, and a bid that the robot could still win is in an unpledged term.
+pub spec fn is_vote_in_order(robot: Robot) -> Bool {
+  vote = robot.own().vote else return true
+  if vote.candidate != robot.id {
+    backs(robot, vote)
+  } else {
+    vote.term <= term_of(robot.own().plan) or not robot.pledges.has(vote.term)
+  }
 }
 
 pub spec fn knows_the_same_of_others(before: Robot, after: Robot) -> Bool {

@@ -4,7 +4,7 @@ import ./fleet { Fleet, PacketId, made_against }
 import ./heartbeat { Heartbeat, RobotId }
 import ./history { History, is_stance_of }
 import ./network { Network }
-import ./robot { accusations_allowed, knows_the_same_of_others }
+import ./robot { accusations_allowed, is_fresh, knows_the_same_of_others }
 import ./scenario { Change, Scenario }
 
 pub data Outcome { fleet: Fleet, history: History }
@@ -77,10 +77,10 @@ fn Simulation.new(scenario: Scenario) -> Simulation {
 }
 
 fn Simulation.perform(edit self, scenario: Scenario, action: Action, now: Duration) {
-  // A robot runs until it crashes, and is then down until it restarts.
+  // A robot runs until it crashes, and is then down until it restarts or is replaced.
   claim @is_running == match change_in(scenario, action) {
     some(:crash(id)) => (old @is_running).with_item_at(id, false)
-    some(:restart(id)) => (old @is_running).with_item_at(id, true)
+    some(:restart(id) | :replace(id)) => (old @is_running).with_item_at(id, true)
     else => old @is_running
   }
 
@@ -98,7 +98,7 @@ fn Simulation.perform(edit self, scenario: Scenario, action: Action, now: Durati
   }
 
   // No deadline is lost when a robot stops, none passes while it's down, and a restart counts once.
-  claim if change_in(scenario, action) is some(:crash(id) | :restart(id)) {
+  claim if change_in(scenario, action) is some(:crash(id) | :restart(id) | :replace(id)) {
     every accused in 0..@fleet.robots.size {
       allowed = accusations_allowed((old @fleet).robots[id], accused, now)
       made_against(@fleet.robots, accused)
@@ -106,6 +106,14 @@ fn Simulation.perform(edit self, scenario: Scenario, action: Action, now: Durati
           + (if (old @is_running)[id] { allowed } else { 0 })
           + Int(accused == id and @is_running[id])
     }
+  }
+
+  // A spare begins with no vote, no plan and the first timeouts.
+  claim if change_in(scenario, action) is some(:replace(id)) {
+    spare = @fleet.robots[id]
+    spare.own().vote is none
+      and spare.own().plan is none
+      and every watch in spare.watches { is_fresh(watch, spare.settings.timeout, now) }
   }
 
   match action {
