@@ -81,6 +81,7 @@ fn run_against_model(
 
     model.observe(fleet.robots[id])
     model.check(fleet, fleet.robots[id])
+    if not has_spares { expect fleet.robots[id].own().sits_out == 0 }
   }
 
   fleet.wins.size

@@ -42,3 +42,18 @@ END
 "$PROGRAM" margin > out
 grep -qE 'no stable leader was 0:[0-9.]+, from 145:00:00' out
 grep -qF 'At the end, b leads in term 2.' out
+
+# For a week, the links change every minute and a robot is replaced. No term is won twice.
+{
+  printf 'robots r0 r1 r2\nduration 7d\naccusation-margin 2\nwhen-cut-off accuse-self\n'
+  for minute in $(seq 0 9999); do
+    echo "at ${minute}m cut * -> *"
+    echo "at ${minute}m2s replace r$((minute % 3))"
+    echo "at ${minute}m2s link r$((minute % 3)) <-> r$(((minute + 1) % 3))"
+  done
+} > spares
+"$PROGRAM" spares > out
+sed -n '/^Terms won/,/^$/p' out | awk '$1 + 0 > 0 { print $1 }' > terms
+test "$(wc -l < terms)" -gt 1000
+test -z "$(sort terms | uniq -d)"
+grep -qE 'At the end, r[01] leads in term' out
