@@ -79,6 +79,16 @@ reach it and the fleet is left with no leader. examples/deaf.txt shows this. Wit
 others, so they can have a leader. It blames them until it finds that it's cut off, so there's
 usually a short gap first, and the leader may change.
 
+## Spares
+A spare begins with no plan and no vote, and its timeouts are the scenario's first timeout again.
+Otherwise `replace` is a restart, and is counted under `restarts`. The links, the accusations and
+the numbering of heartbeats go with the name. A spare that hears of a plan issued under its own name
+follows it, and may lead by it.
+
+So that no term is won twice, a name's *pledges* go with it too. These are its votes for others, and
+the terms that it won. A spare may repeat such a vote, but otherwise it sits that term out, and says
+so in its heartbeats. The candidate then stands again in a later term, which takes a few more beats.
+
 ## Long missions
 Accusations never fade, so a dead leader stays preferred until its count climbs past another's. If
 all the others have been away, that takes about as long as they were gone. `accusation-margin N`
@@ -127,12 +137,16 @@ Restarts aren't limited, so it's longer if all the others have restarted many ti
 
 ## What's proved, and what's tested
 These are proved for a fleet of any size, however packets are lost, repeated, delayed or reordered,
-and whenever robots restart. They assume that robots follow the rules, that packets aren't
-corrupted, and that a restart keeps a robot's own heartbeat, its timeouts, and the number of each
-other robot's newest heartbeat.
-- At most one robot wins any numbered term, and no robot votes for two candidates in one.
+and whenever robots restart or are replaced. They assume that robots follow the rules, that packets
+aren't corrupted, and that a restart keeps a robot's own heartbeat, pledges and timeouts, and the
+number of each other robot's newest heartbeat. A spare is given those too, apart from the vote, the
+plan and the timeouts.
+- No numbered term is won twice, even by a spare, and no robot votes for two candidates in one. A
+  spare never votes against its name's vote for another.
 - A robot only follows a plan whose leader had the votes of a majority in that term. It only votes
   for the robot that it prefers, and never goes back to an older plan.
+- A spare begins with no vote, and follows no plan until it hears of one or wins a term. Its first
+  deadlines are the first timeout after the swap.
 - A robot prefers the lowest count that it knows, and a tie goes to the first in the fleet's list,
   which is in order of name.
 - A count is the sum of each accuser's latest known total, and is never more than the accusations
@@ -148,14 +162,15 @@ other robot's newest heartbeat.
 - Except by restarting, a robot never raises a count above its ceiling, and it never excuses an
   accusation that fits. Without a margin it excuses none. If the robot that it prefers misses a
   deadline, that robot's count rises whatever the margin, unless this one is blaming itself.
-- A restart adds exactly one to that robot's count, and nothing to any other's.
+- A restart or a replacement adds exactly one to that name's count, and changes no other.
 - A timeout grows by one step when a late heartbeat shows a mistake, as NOTES.md defines one.
-  Nothing else changes it, not even a restart.
+  Nothing else changes it but a replacement, not even a restart.
 
 These are proved of each step of a simulation:
-- A robot is down from its crash until its restart, and meanwhile it doesn't hear, accuse, vote or
-  beat.
-- When a running robot crashes or restarts, it first makes the accusations that are due and fit.
+- A robot is down from its crash until it's restarted or replaced, and meanwhile it doesn't hear,
+  accuse, vote or beat.
+- When a running robot crashes, restarts or is replaced, it first makes the accusations that are due
+  and fit.
 - The record that the charts are drawn from ends with each running robot's real preference, and with
   a stable plan exactly when one fits the definition above. Recording a change leaves the time
   before it alone.
@@ -163,15 +178,16 @@ These are proved of each step of a simulation:
 These are only tested:
 - That a leader is elected at all. On random maps of links that lose nothing, one settles in
   whenever a majority can all reach each other. By default that also needs each robot that they
-  hear to hear them. After random crashes, restarts and cuts, the least accused leads once every
-  robot is running and linked to every other.
+  hear to hear them. After random crashes, restarts, replacements and cuts, the least accused leads
+  once every robot is running and linked to every other.
+- That only a spare sits out a term, only for a pledge, and that the election then goes on.
 - That the best-heard robot ends up leading.
 - That with a margin, a crashed leader is replaced in a time that doesn't depend on how long the
   others were away, even if one of them is deaf and `accuse-self` is on.
 - That the simulation takes the right steps at the right times, delivers the packets, and records
   the right times, wins and counts. Random scenarios are compared at every millisecond with a plain
   replay, which uses the same robots and links. It also checks their deadlines, timeouts,
-  accusations and excuses against a separate model, with and without a margin.
+  accusations and excuses against a separate model, with and without a margin or spares.
 - That the report and the charts show what was recorded. The tables and the text charts of leaders
   and preferences, the longest time with no leader, and the reason that's given for having none,
   are tested on random scenarios, and the rest on examples.
