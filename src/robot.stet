@@ -209,6 +209,10 @@ pub fn Robot.beat(edit self, now: Duration) -> Packet {
 
   // It breaks no pledge, makes none without a vote, and doesn't win a term that's pledged already.
   claim if is_vote_in_order(old self) { is_vote_in_order(self) and keeps_pledges(old self, self) }
+  claim if @own().vote is some(vote) and @own().vote != old @own().vote {
+    not (old @pledges).has(vote.term) or backs(old self, vote)
+  }
+
   claim every term, candidate in @pledges {
     (old @pledges).get(term) == candidate or @own().vote == Candidacy { term, candidate }
   }
