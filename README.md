@@ -137,32 +137,38 @@ Restarts aren't limited, so it's longer if all the others have restarted many ti
 
 ## What's proved, and what's tested
 These are proved for a fleet of any size, however packets are lost, repeated, delayed or reordered,
-and whenever robots restart or are replaced. They assume that robots follow the rules, that packets
-aren't corrupted, and that a restart keeps a robot's own heartbeat, pledges and timeouts, and the
-number of each other robot's newest heartbeat. A spare is given those too, apart from the vote, the
-plan and the timeouts.
-- No numbered term is won twice, even by a spare, and no robot votes for two candidates in one. A
-  spare never votes against its name's vote for another.
-- A robot only follows a plan whose leader had the votes of a majority in that term. It only votes
-  for the robot that it prefers, and never goes back to an older plan.
+and whenever robots restart or are replaced. They assume that robots follow the rules and that
+packets aren't corrupted. They also assume that a restart keeps a robot's own heartbeat, its pledges,
+its timeouts and the number of each other robot's newest heartbeat, and that a spare is handed all
+of that but the vote, the plan and the timeouts.
+- No numbered term is won twice, even by a spare.
+- A robot only votes for the robot that it prefers, and never for two candidates in one term. If its
+  name has already voted for another robot in a term, a spare can only repeat that vote.
+- A robot only follows a plan whose leader had the votes of a majority in that term.
+- A robot never goes back to an older plan. This is only proved with "older" meaning a lower term,
+  and only until the robot is replaced. A lower term can be won after a higher one, so a robot may
+  drop a plan for one that was issued earlier. And a spare may follow a plan that its name had given
+  up, so the fleet can return to it. REVIEWS.md has a run of each.
 - A spare begins with no vote, and follows no plan until it hears of one or wins a term. Its first
   deadlines are the first timeout after the swap.
-- A robot prefers the lowest count that it knows, and a tie goes to the first in the fleet's list,
-  which is in order of name.
-- A count is the sum of each accuser's latest known total, and is never more than the accusations
-  that were really made, so no accusation counts twice.
-- When a robot hears or sends a packet, it makes or excuses exactly one accusation for each deadline
-  that has been missed since it last did so or restarted. Each is against the robot that missed it,
-  or under `accuse-self`, against itself if it's cut off. A heartbeat only meets a deadline if it's
-  newer than any that the robot has heard from its author, even before a restart.
+- A robot prefers the lowest count that it knows, and a tie goes to the first name.
+- No accusation counts twice. A count is the sum of each accuser's latest known total, and is never
+  more than the accusations that were really made.
+- Each missed deadline is accused or excused exactly once, when the robot next hears or sends a
+  packet. It goes against the robot that missed it, except that under `accuse-self`, a robot that
+  can't hear a majority blames itself.
+- Only a *new* heartbeat meets a deadline. That's one which is newer than any that the robot has
+  heard from its author, even before a restart.
 - A heartbeat says that its author is cut off exactly when there's a margin and `accuse-self`, and
-  half or more of the fleet are overdue to it. A robot that hears a majority after a packet makes or
-  excuses one accusation for each such heartbeat in it that's new in that same sense, so it never
-  does so twice. Apart from restarts, there are no other accusations.
+  half or more of the fleet are overdue to it. A robot accuses or excuses such a heartbeat once, when
+  it's new, and only if the robot hears a majority after that packet.
+- A restart or a replacement is exactly one accusation against that name, and takes none away.
+- Nothing else causes an accusation: only a missed deadline, a cut-off heartbeat, a restart or a
+  replacement.
 - Except by restarting, a robot never raises a count above its ceiling, and it never excuses an
-  accusation that fits. Without a margin it excuses none. If the robot that it prefers misses a
-  deadline, that robot's count rises whatever the margin, unless this one is blaming itself.
-- A restart or a replacement adds exactly one to that name's count, and changes no other.
+  accusation that fits. Without a margin it excuses none.
+- No margin shields a silent favorite. If the robot that it prefers misses a deadline, a robot
+  raises that one's count, unless it's blaming itself.
 - A timeout grows by one step when a late heartbeat shows a mistake, as NOTES.md defines one.
   Nothing else changes it but a replacement, not even a restart.
 
