@@ -74,3 +74,89 @@ question in NOTES.md.
   that's cut short or given twice, and the report piped back in. Each was run or plainly refused.
 - `--svg` to a link, a folder, a missing folder, a device and standard output.
 - 100,000 swaps over 70 days took 9 s, and 300 fully linked robots 18 s. 2,000 robots used 535 MB.
+
+## 2027-01-09, a second look at the same code (5b4bb7e)
+No new kind of bug was found, but the one above is wider than that review says. Each scenario below
+is run as `tmp/main FILE`, with the default seed.
+
+### Bug: the fleet also goes back to an older plan when no robot is replaced
+    robots a b c
+    link * -> *
+    at 4s restart a
+    at 6s cut * -> a
+    at 10s cut * <-> b
+    at 2m crash a
+    at 2m link b <-> c
+
+**The right answer.** README.md says that each robot follows the newest plan that it hears of. So
+once c follows a plan issued at 0:15, it shouldn't give that up for one issued at 0:11. Any plan that
+b leads by after 2:00 should be a later one. README.md does say that the proofs leave this gap.
+
+**What it did.** a wins term 1 after b has won term 2, nine seconds after its own receiver failed.
+c follows a until 2:00, and then takes b's earlier plan, by which b leads to the end with no new
+election. c was never restarted, and the report gives no warning.
+
+    Terms won
+      term  leader  plan issued
+         2  b          0:11.040
+         1  a          0:15.405
+
+    Stable periods
+      term  leader      from     to    length
+         1  a       0:15.905   2:00  1:44.095
+         2  b       3:05.648  10:00  6:54.352
+
+The build before the `replace` ticket (21278e5) gives the same report, so **a cure that only changes
+spares won't be enough**. No term is won twice, and no claim is broken. It needs faults during an
+election, and is rare: 25 of seeds 1 to 100 show it here, but of 200,000 random runs with no spare,
+84 had terms won out of order, and none had stable periods that went back to an earlier plan.
+
+### For the owner to decide
+These go on from the list above. The first two follow README.md and NOTES.md, and a margin of 10
+cuts each to under two minutes.
+
+6. **With `accuse-self` and no margin, a blackout makes a dead robot the favorite.** Here a is never
+   launched. The links are back at 1:10:00, but b and c then prefer a, and have no leader until
+   1:59:53. Without the `when-cut-off` line, b leads again at 1:10:01. So if `accuse-self` becomes
+   the default (question 3), should it need a margin?
+
+       robots a b c
+       duration 3h
+       when-cut-off accuse-self
+       link * -> *
+       crash a
+       at 10m cut * -> *
+       at 70m link * -> *
+
+7. **With no margin, a total blackout can be charted as stable leadership.** Here nobody hears anybody
+   for the last half hour. The report shows one unbroken stable period to 2:00:00, "99.8%" and "a
+   leads in term 1", and only the `hears` column shows that the links are gone. Unlike question 4,
+   `accuse-self` doesn't help. Should a stable leader have to be heard?
+
+       robots a b c
+       duration 2h
+       link * -> *
+       at 1m crash b
+       at 31m restart b
+       at 32m crash c
+       at 62m restart c
+       at 90m cut * -> *
+
+8. **A third dot in a delay is taken as a decimal point.** `delay 300ms...9s` runs with no warning as
+   300 to 900 ms, where the writer most likely meant up to nine seconds. Should it be refused?
+
+### What was tried
+- 10,000 random scenarios against a replay in Python, with fixed delays, tied events, and heartbeats
+  down to 1 ms. The tables, the stable share, the longest gap, the accusation bars, and the picture's
+  lanes, tooltips and lines all matched. The replay was written after reading the code, so it could
+  share a wrong rule. The picture was checked as XML, and not by eye.
+- 3,000 maps of one-way links with up to 70% loss, in which a majority can reach each other. Each
+  was stable for at least 84% of its sixth hour.
+- 3,000 leader crashes with a margin, after hours of random faults. Half were replaced within 16 s.
+  The slowest took 9:47, after links that lost 95%, which looks like question 5.
+- The README's table of margins, which is exact, and is typical of 100 seeds. Loss rates from 1% to
+  90%, odd ways to write a time, robots named `at` or `link`, and 5,000 events at 20 shared times.
+- Options in any order, extreme seeds, named pipes, closed streams and file names that aren't UTF-8.
+  An `--svg` write that fails halfway leaves the old picture whole.
+- A million link changes took 1 s, 250,000 terms 4 s, ten robots for 30 days 12 s, and a ring of 300
+  robots 11 s. 125,000 swaps that each began a term took 13 s, four times as long as half as many.
