@@ -657,3 +657,205 @@ test "each replacement counts once, even at the start, twice at once or above th
 
     """
 }
+
+test "a swap doesn't bring back a plan that the fleet had given up" {
+  text = """
+    robots a b c
+    link * -> *
+    at 1m cut * <-> a
+    at 5m crash b
+    at 5m replace c
+    at 5m link a <-> c
+    """
+  expect report_for(text) == """
+    3 robots for 10:00, with seed 1
+
+    Stable leader (· none, ~ changed)
+           ~AAAAAAA~BBBBBBBBBBBBBBBBBBBBBBBBBBB·~AAAAAAAAAAAAAAAAAAAAAAAAAAAAAAAAAA
+    Whom each robot prefers (· it's down, ~ changed)
+      A a  AAAAAAAAAAAAAAAAAAAAAAAAAAAAAAAAAAAAAAAAAAAAAAAAAAAAAAAAAAAAAAAAAAAAAAAA
+      B b  AAAAAAAA~BBBBBBBBBBBBBBBBBBBBBBBBBBB····································
+      C c  AAAAAAAA~BBBBBBBBBBBBBBBBBBBBBBBBBBB~AAAAAAAAAAAAAAAAAAAAAAAAAAAAAAAAAAA
+    New accusations against each robot (· none, █ 4)
+      A a  ········▄▄▄▄▄▄▄█▄▄▄▄▄▄▄▄▄▄▄▄▄▄▄▄▄▄▄▄▄···································
+      B b  ········▂▂▂▂▂▂▂▂▄▂▂▂▂▂▂▂▂▂▂▂▂▂▂▂▂▂▂▂▄▄▄▆▄▄▄▄▄▄▄▄▄▄▄▄▄▄▄▄▄▄▆▄▄▄▄▆▄▄▄▄▄▄▄▄
+      C c  ········▂▂▂▂▂▂▂▂▄▂▂▂▂▂▂▂▂▂▂▂▂▂▂▂▂▂▂▂▄···································
+           |0:00             |2:30             |5:00             |7:30             |10:00
+
+    Terms won
+      term  leader  plan issued
+         1  a          0:07.405
+         2  b          1:13.040
+         3  a          5:09.405
+
+    Stable periods
+      term  leader      from        to    length
+         1  a       0:07.905  1:09.148  1:01.243
+         2  b       1:13.540      5:00  3:46.460
+         3  a       5:09.905     10:00  4:50.095
+
+    At the end
+      robot  accusations  restarts  hears  prefers  follows
+      a               60         0      2  a        term 3
+      b              104         0      -  (down)   -
+      c               31         1      2  a        term 3
+
+    Leadership was stable for 96.2% of the run.
+    The longest time with no stable leader was 0:09.905, from 5:00.
+    At the end, a leads in term 3.
+
+    """
+}
+
+test "a spare doesn't take up a plan below one that its name only followed" {
+  text = """
+    robots a b c d e
+    duration 3m
+    link * -> *
+    at 30s cut * <-> a
+    at 30s cut * <-> e
+    at 2m link b -> e
+    at 2m2s cut b -> e
+    at 2m2s replace e
+    at 2m2s link a <-> e
+    """
+  expect report_for(text) == """
+    5 robots for 3:00, with seed 1
+
+    Stable leader (· none, ~ changed)
+           ···~AAAAAAAAAAA~·~BBBBBBBBBBBBBBBBBBBBBBBBBBBBBBBBBBBBBBBBBBBBBBBBBBBBBB
+    Whom each robot prefers (· it's down, ~ changed)
+      A a  AAAAAAAAAAAAAAAAAAAAAAAAAAAAAAAAAAAAAAAAAAAAAAAAAAAAAAAAAAAAAAAAAAAAAAAA
+      B b  AAAAAAAAAAAAAAA~BBBBBBBBBBBBBBBBBBBBBBBBBBBBBBBBBBBBBBBBBBBBBBBBBBBBBBBB
+      C c  AAAAAAAAAAAAAAA~BBBBBBBBBBBBBBBBBBBBBBBBBBBBBBBBBBBBBBBBBBBBBBBBBBBBBBBB
+      D d  AAAAAAAAAAAAAAA~BBBBBBBBBBBBBBBBBBBBBBBBBBBBBBBBBBBBBBBBBBBBBBBBBBBBBBBB
+      E e  AAAAAAAAAAAAAAA~EEEEEEEEEEEEEEEEEEEEEEEEEEEEEEEE~~AAAAAAAAAAAAAAAAAAAAAA
+    New accusations against each robot (· none, █ 4)
+      A a  ···············█··█··▂▆··█··█··█··█··▂▆··█··█··█··▆··▂▄··▆··▆··▆··▆··▂▄·
+      B b  ···············▄··▄···▄··▄··▄··▄··▄···▄··▄··▄··▄··▂·▂▂·▂▂·▂▂··▂▂·▂▂·▂▂·▂
+      C c  ···············▄··▄···▄··▄··▄··▄··▄···▄··▄··▄··▄··▂·▂▂·▂▂·▂▂··▂▂·▂▂·▂▂·▂
+      D d  ··············▄···▄··▄··▄··▄··▄···▄··▄··▄··▄··▄···▂·▂▂·▂▂·▂▂··▄··▂▂·▂▂·▂
+      E e  ···············█··█··▂▆··█··█··█··█··▂▆··█··█··█▂·▆··▂▄··▆··▆··▆··▆··▂▄·
+           |0:00             |0:45             |1:30             |2:15             |3:00
+
+    Terms won
+      term  leader  plan issued
+         1  a          0:07.405
+         2  b          0:43.040
+
+    Stable periods
+      term  leader      from        to    length
+         1  a       0:07.905  0:39.148  0:31.243
+         2  b       0:43.540      3:00  2:16.460
+
+    At the end
+      robot  accusations  restarts  hears  prefers  follows
+      a               65         0      2  a        term 1
+      b               36         0      3  b        term 2
+      c               36         0      3  b        term 2
+      d               36         0      3  b        term 2
+      e               66         1      2  a        no plan
+
+    Leadership was stable for 93.1% of the run.
+    The longest time with no stable leader was 0:07.905, from 0:00.
+    At the end, b leads in term 2.
+
+    """
+}
+
+test "a spare doesn't help to win a term below one that its name has voted in" {
+  text = """
+    robots a b c
+    link * -> *
+    at 5s cut * <-> a
+    at 2m cut * <-> b
+    at 2m replace c
+    at 2m link a <-> c
+    at 2m10s link * -> *
+    """
+  expect report_for(text) == """
+    3 robots for 10:00, with seed 1
+
+    Stable leader (· none, ~ changed)
+           ··~BBBBBBBBBBB~~~BBBBBBBBBBBBBBBBBBBBBBBBBBBBBBBBBBBBBBBBBBBBBBBBBBBBBBB
+    Whom each robot prefers (· it's down, ~ changed)
+      A a  AAAAAAAAAAAAAAA~BBBBBBBBBBBBBBBBBBBBBBBBBBBBBBBBBBBBBBBBBBBBBBBBBBBBBBBB
+      B b  A~BBBBBBBBBBBBBBBBBBBBBBBBBBBBBBBBBBBBBBBBBBBBBBBBBBBBBBBBBBBBBBBBBBBBBB
+      C c  A~BBBBBBBBBBBB~~BBBBBBBBBBBBBBBBBBBBBBBBBBBBBBBBBBBBBBBBBBBBBBBBBBBBBBBB
+    New accusations against each robot (· none, █ 2)
+      A a  ·██████████████▄························································
+      B b  ·▄▄▄▄▄▄▄▄▄▄▄▄▄█▄························································
+      C c  ·▄▄▄▄▄▄▄▄▄▄▄▄▄█▄························································
+           |0:00             |2:30             |5:00             |7:30             |10:00
+
+    Terms won
+      term  leader  plan issued
+         2  b          0:17.040
+         3  a          2:09.405
+         4  b          2:17.040
+
+    Stable periods
+      term  leader      from        to    length
+         2  b       0:17.540      2:00  1:42.460
+         3  a       2:09.905  2:11.540  0:01.635
+         4  b       2:17.540     10:00  7:42.460
+
+    At the end
+      robot  accusations  restarts  hears  prefers  follows
+      a               29         0      3  b        term 4
+      b               16         0      3  b        term 4
+      c               16         1      3  b        term 4
+
+    Leadership was stable for 94.4% of the run.
+    The longest time with no stable leader was 0:17.540, from 0:00.
+    At the end, b leads in term 4.
+
+    """
+}
+
+test "a term that's won after a higher one is never stable" {
+  text = """
+    robots a b c
+    link * -> *
+    at 4s restart a
+    at 6s cut * -> a
+    at 10s cut * <-> b
+    at 2m crash a
+    at 2m link b <-> c
+    """
+  expect report_for(text) == """
+    3 robots for 10:00, with seed 1
+
+    Stable leader (· none, ~ changed)
+           ······················~BBBBBBBBBBBBBBBBBBBBBBBBBBBBBBBBBBBBBBBBBBBBBBBBB
+    Whom each robot prefers (· it's down, ~ changed)
+      A a  ~~AAAAAAAAAAAA~·························································
+      B b  ~BBBBBBBBBBBBB~AAAAAAA~BBBBBBBBBBBBBBBBBBBBBBBBBBBBBBBBBBBBBBBBBBBBBBBBB
+      C c  ~~AAAAAAAAAAAAAAAAAAAA~BBBBBBBBBBBBBBBBBBBBBBBBBBBBBBBBBBBBBBBBBBBBBBBBB
+    New accusations against each robot (· none, █ 3)
+      A a  ▃·▃▃▃▃▃▃▃▆▃▃▃▃·▆▃▆▆▆▆▆▃▆▆▆▆█▃▆▆▆▆▆▃▆▆▆▆▆▃▆▆▆▆▆▃▆▆▆▆█▃▆▆▆▆▆▃▆▆▆▆▆▃▆▆▆▆▆▃▆
+      B b  ·▃▆▆▆█▆▆▆▆▆▆▆▆▃·························································
+      C c  ·▃▆▆▆▆▆▆▆█▆▆▆▆▃·························································
+           |0:00             |2:30             |5:00             |7:30             |10:00
+
+    Terms won
+      term  leader  plan issued
+         2  b          0:11.040
+         1  a          0:15.405
+
+    Stable periods
+      term  leader      from     to    length
+         2  b       3:05.648  10:00  6:54.352
+
+    At the end
+      robot  accusations  restarts  hears  prefers  follows
+      a              120         1      -  (down)   -
+      b               27         0      2  b        term 2
+      c               27         0      2  b        term 2
+
+    Leadership was stable for 69.0% of the run.
+    The longest time with no stable leader was 3:05.648, from 0:00.
+    At the end, b leads in term 2.
+
+    """
+}
