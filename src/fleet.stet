@@ -3,7 +3,7 @@
 // any time, any number of times or never, and restart or replace any robot.
 part proofs/fleet
 
-import ./heartbeat { Candidacy, Heartbeat, Packet, RobotId }
+import ./heartbeat { Candidacy, Heartbeat, Packet, RobotId, term_of }
 import ./robot { Robot, Settings, accusations_allowed, accused_on_hearing, accused_the_late, backs }
 
 pub type PacketId = Size
@@ -15,8 +15,10 @@ pub type Fleet {
   next_packet: PacketId = 0,
   // Every vote that each robot has cast since it was launched, by id.
   votes_cast: ProofOnly<List<List<Candidacy>>>,
+  // The highest term whose plan each name has ever followed, by id.
+  highest_followed: ProofOnly<List<Int>>,
 }
-  claim @votes_cast.size == @robots.size
+  claim @votes_cast.size == @robots.size and @highest_followed.size == @robots.size
   claim every id, robot in @robots { robot.id == id and robot.watches.size == @robots.size }
   // No robot votes for two candidates in one term, even across a restart.
   claim every id, votes in @votes_cast { is_one_per_term(votes, @robots[id].own().vote) }
@@ -31,15 +33,28 @@ pub type Fleet {
   claim every win in @wins {
     win.candidate < @robots.size and backs(@robots[win.candidate], win)
   }
+  // A name never takes up a plan in a lower term than one that it has followed, even across a swap.
+  claim every id, robot in @robots {
+    if robot.own().plan is some(plan) { plan.term == @highest_followed[id] }
+  }
+  claim every method {
+    @robots.size == old @robots.size
+      and every id, term in old @highest_followed { @highest_followed[id] >= term }
+  }
   // Whatever a robot knows or a packet carries, its author really said.
   claim every robot in @robots { is_genuine(robot.tally.heartbeats, @robots, @wins) }
   claim every _, packet in @packets { is_genuine(packet, @robots, @wins) }
 
 spec fn is_one_per_term(votes: [Candidacy], latest: Candidacy?) -> Bool {
   every vote in votes {
-    vote.term <= heartbeat.term_of(latest)
+    vote.term <= term_of(latest)
       and every other in votes { other.term != vote.term or other == vote }
   }
+}
+
+spec fn with_plan_of(highest_followed: [Int], robot: Robot) -> [Int] {
+  highest = highest_followed.get(robot.id) else return highest_followed
+  highest_followed.with_item_at(robot.id, max(highest, term_of(robot.own().plan)))
 }
 
 spec fn has_majority(robots: [Robot], bid: Candidacy) -> Bool {
@@ -67,6 +82,7 @@ pub fn Fleet.new(size: Size, settings: Settings) -> Fleet {
   Fleet {
     robots: List.filled_by(size, id => Robot.new(id, size, settings)),
     votes_cast: proof_only(range_list(0, size).map(_ => [])),
+    highest_followed: proof_only(range_list(0, size).map(_ => 0)),
   }
 }
 
@@ -85,6 +101,7 @@ pub fn Fleet.beat(edit self, id: RobotId, now: Duration) -> PacketId {
     @votes_cast = proof_only(@votes_cast.with_item_at(id, @votes_cast[id] + [vote]))
   }
 
+  @highest_followed = proof_only(with_plan_of(@highest_followed, @robots[id]))
   if own.plan is some(plan) and own.plan != followed {
     proof known_votes_were_cast(before.robots[id].tally.heartbeats, @robots, plan)
     @wins.push(plan)
@@ -106,6 +123,7 @@ pub fn Fleet.deliver(edit self, packet: PacketId, receiver: RobotId, now: Durati
   claim accused_on_hearing((old @robots)[receiver], @robots[receiver], @packets[packet], now)
 
   @robots[receiver].hear(@packets[packet], now)
+  @highest_followed = proof_only(with_plan_of(@highest_followed, @robots[receiver]))
 }
 
 pub fn Fleet.discard(edit self, packet: PacketId) {

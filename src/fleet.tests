@@ -8,6 +8,8 @@ type Model {
   known: List<Set<Accusation>>,  // By robot.
   packets: List<(PacketId, Set<Accusation>)> = [],
   votes: Map<(RobotId, Size), RobotId> = Map(),  // The candidate, by voter and term.
+  followed: List<Size>,  // The highest term whose plan each name has followed.
+  ruling: Candidacy? = none,  // The last plan that a majority followed.
 }
 
 // Nobody is left to win by the bids that a robot hadn't won when it was replaced.
@@ -44,6 +46,21 @@ fn Model.check(self, fleet: Fleet, actor: Robot) {
   expect Set.of(fleet.wins.map(win => win.term)).size == fleet.wins.size
 }
 
+// A plan can only be stable while a majority follows it, so this asks more than the charts would.
+fn Model.check_no_going_back(edit self, fleet: Fleet, actor: Robot) {
+  plan = actor.own().plan else return
+  expect plan.term >= @followed[actor.id]
+  @followed[actor.id] = plan.term
+
+  if 2 * fleet.robots.count(each => each.own().plan == plan) <= fleet.robots.size { return }
+  if @ruling is some(earlier) {
+    expect plan.term >= earlier.term
+    expect fleet.wins.find(plan) is some(issued) and fleet.wins[..=issued].has(earlier)
+  }
+
+  @ruling = plan
+}
+
 // Lets the robots act in a random order, while packets are lost, repeated and delivered late.
 // Returns the number of terms that were won.
 fn run_against_model(
@@ -55,7 +72,7 @@ fn run_against_model(
 ) -> Int {
   var rng = random.new(seed), now = 0s
   var fleet = Fleet.new(size, Settings { timeout: 2s, timeout_step: 100ms, when_cut_off, margin })
-  var model = Model { known: List.filled(size, Set<Accusation>()) }
+  var model = Model { known: List.filled(size, Set<Accusation>()), followed: List.filled(size, 0) }
   for _ in 0..2000 {
     now += rng.below(100) * 1ms
     id = rng.below(size)
@@ -81,6 +98,7 @@ fn run_against_model(
 
     model.observe(fleet.robots[id])
     model.check(fleet, fleet.robots[id])
+    model.check_no_going_back(fleet, fleet.robots[id])
     if not has_spares { expect fleet.robots[id].own().sits_out == 0 }
   }
 

@@ -1,11 +1,12 @@
 // Runs a scenario in simulated time. The same scenario and seed always give the same run.
 import random
 import ./fleet { Fleet, PacketId, made_against }
-import ./heartbeat { Heartbeat, RobotId }
+import ./heartbeat { Candidacy, Heartbeat, RobotId }
 import ./history { History, is_stance_of }
 import ./network { Network }
 import ./robot { accusations_allowed, is_fresh, knows_the_same_of_others }
 import ./scenario { Change, Scenario }
+import ./timeline { Span }
 
 pub data Outcome { fleet: Fleet, history: History }
 
@@ -34,7 +35,26 @@ type Simulation {
     is_stance_of(@history.stances[id], robot, @is_running[id])
   }
 
+// No stable period has a lower term, or a plan that was issued earlier, than one before it.
+spec fn never_goes_back(leadership: [Span<Candidacy?>], wins: [Candidacy]) -> Bool {
+  every later in 0..leadership.size {
+    every earlier in 0..later {
+      if leadership[earlier].value is some(given_up) and leadership[later].value is some(plan) {
+        plan.term >= given_up.term and not is_issued_before(wins, plan, given_up)
+      }
+    }
+  }
+}
+
+spec fn is_issued_before(wins: [Candidacy], first: Candidacy, second: Candidacy) -> Bool {
+  any later in 0..wins.size {
+    any earlier in 0..later { wins[earlier] == first and wins[later] == second }
+  }
+}
+
 pub fn run(scenario: Scenario) -> Outcome {
+  claim never_goes_back(result.history.leadership.spans, result.fleet.wins)
+
   var simulation = Simulation.new(scenario)
   while simulation.steps.pop(is_earlier) is some(step) and step.at < scenario.duration {
     simulation.history.sample(simulation.fleet, step.at)

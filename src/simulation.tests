@@ -337,3 +337,22 @@ test "a fleet that's all replaced at once goes on from its latest term" (seed: I
     == [(1, 0), (2, 1), (3, 2), (4, 2)]
   expect outcome.history.stable_periods().last() is some(period) and 4m < period.from < 4m + 15s
 }
+
+// Random faults almost never let a term be won late. These do, for about a quarter of the seeds.
+test "however a troubled election is timed, no stable period has an older plan than the last" (
+  seed: Int,
+) {
+  outcome = simulate_text("""
+    robots a b c
+    link * -> *
+    at 4s restart a
+    at 6s cut * -> a
+    at 10s cut * <-> b
+    at 2m crash a
+    at 2m link b <-> c
+    seed {seed}
+    """)
+  plans = outcome.history.stable_periods().map(period => period.value)
+  expect plans.map(plan => plan.term).is_sorted()
+  expect plans.filter_map(plan => outcome.fleet.wins.find(plan)).is_sorted()
+}
