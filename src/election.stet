@@ -43,7 +43,11 @@ fn support(id: RobotId, preferred: RobotId, known: [Frozen<Heartbeat>]) -> Move 
 
 fn campaign(id: RobotId, hears_majority: Bool, known: [Frozen<Heartbeat>]) -> Move {
   own = known[id]
-  if own.plan?.candidate == id { return :wait }
+
+  // A leader is done, unless some robot's floor may be keeping it from the plan.
+  if own.plan is some(plan) and plan.candidate == id {
+    if not known.any(each => each.sits_out > plan.term) { return :wait }
+  }
 
   if own.vote is some(bid) and bid.candidate == id and bid.term > term_of(own.plan) {
     if is_majority(known.count(each => each.vote == bid), known.size) { return :issue_plan(bid) }

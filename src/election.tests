@@ -53,3 +53,19 @@ test "a candidate stands again above the terms that a spare sits out, unless it 
   expect next_move(0, 0, true, voted([mine, mine, none])[..2] + [spare]) == :issue_plan(mine)
   expect next_move(0, 0, true, voted([bid(6, 0), none, none])[..2] + [spare]) == :wait
 }
+
+test "a leader campaigns again once any robot, even itself, sits out above its plan's term" {
+  mine = bid(2, 0)
+  sitter = each(0, 2)
+  for (votes, sits_out, hears_majority, move) in [
+    ([mine, mine], 2, true, Move.wait),
+    ([mine, mine], 3, true, Move.vote(bid(4, 0))),
+    ([mine, mine], 3, false, Move.wait),
+    ([bid(4, 0), mine], 3, true, Move.wait),
+    ([bid(4, 0), bid(4, 0)], 3, true, Move.issue_plan(bid(4, 0))),
+  ] {
+    var known = voted([votes[0], votes[1], none], plan: mine)
+    known[sitter] = Frozen.of(Heartbeat { ..known[sitter].value, sits_out })
+    expect next_move(0, 0, hears_majority, known) == move
+  }
+}

@@ -1,4 +1,5 @@
 import random
+import ./election
 import ./samples { SmallMargin }
 
 // The model gives each accusation an identity, and has robots pass around sets of them.
@@ -61,6 +62,50 @@ fn Model.check_no_going_back(edit self, fleet: Fleet, actor: Robot) {
   @ruling = plan
 }
 
+fn Model.floor(self, id: RobotId) -> Size {
+  var floor = @followed[id]  // This covers its wins, since a winner follows its own plan.
+  for (voter, term), candidate in @votes {
+    if voter == id and candidate != id { floor = max(floor, term) }
+  }
+
+  floor
+}
+
+// The robot takes up the newest plan that's news to it, or sits out if that's below its floor.
+fn Model.check_hearing(self, before: Robot, after: Robot, packet: Packet) {
+  var expected = copy before.own(), offered = List<Candidacy>()
+  for author, heard in packet {
+    is_news = author != before.id and heard.sequence > before.tally.heartbeats[author].sequence
+    if is_news and heard.plan is some(plan) { offered.push(plan) }
+  }
+
+  floor = @floor(before.id)
+  if offered.max_by(plan => plan.term) is some(plan) and plan.term > term_of(expected.plan) {
+    if plan.term < floor { expected.sits_out = floor } else { expected.plan = plan }
+  }
+
+  expect after.own().plan == expected.plan and after.own().sits_out == expected.sits_out
+}
+
+// The robot casts the vote that it wants to, or sits out if its floor or a pledge forbids that.
+fn Model.check_voting(self, before: Robot, after: Robot) {
+  id = before.id
+  var expected = copy before.own()
+  known = before.tally.heartbeats
+  if election.next_move(id, after.preferred(), after.hears_majority(), known) is :vote(vote) {
+    floor = @floor(id)
+    breaks_pledge =
+      @votes.get((id, vote.term)) is some(backed) and (backed != vote.candidate or backed == id)
+    if vote.term < floor or breaks_pledge {
+      expected.sits_out = floor
+    } else {
+      expected.vote = vote
+    }
+  }
+
+  expect after.own().vote == expected.vote and after.own().sits_out == expected.sits_out
+}
+
 // Lets the robots act in a random order, while packets are lost, repeated and delivered late.
 // Returns the number of terms that were won.
 fn run_against_model(
@@ -77,6 +122,7 @@ fn run_against_model(
     now += rng.below(100) * 1ms
     id = rng.below(size)
     roll = rng.below(100)
+    before = fleet.robots[id]
     if has_spares and 1 <= roll < 6 {
       fleet.replace(id, now)
       model.known[id].clear()
@@ -87,19 +133,21 @@ fn run_against_model(
       model.known[id].clear()
     } else if roll < 40 or model.packets.is_empty() {
       packet = fleet.beat(id, now)
+      model.check_voting(before, fleet.robots[id])
       model.observe(fleet.robots[id])
       model.packets.push((packet, model.known[id]))
     } else {
       age = rng.below(if roll < 50 { model.packets.size } else { min(model.packets.size, 4) })
       (packet, carried) = model.packets[model.packets.size - 1 - age]
       fleet.deliver(packet, id, now)
+      model.check_hearing(before, fleet.robots[id], fleet.packets[packet])
       model.known[id].add_all(carried)
     }
 
     model.observe(fleet.robots[id])
     model.check(fleet, fleet.robots[id])
     model.check_no_going_back(fleet, fleet.robots[id])
-    if not has_spares { expect fleet.robots[id].own().sits_out == 0 }
+    expect fleet.robots[id].floor == model.floor(id)
   }
 
   fleet.wins.size

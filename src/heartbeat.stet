@@ -18,12 +18,10 @@ pub data Heartbeat {
   started_at: Duration = 0s,  // The time of its author's latest restart, if there's been one.
   accusations: List<Size>,    // How often its author has accused each robot, by id.
   vote: Candidacy? = none,    // Its author's latest vote. A robot stands by voting for itself.
-  // The plan that its author follows, which is the newest it has heard of.
+  // The plan that its author follows, which is the newest it has heard of and could take up.
   plan: Candidacy? = none,
   is_cut_off: Bool = false,  // Its author asks to be accused, since it hears too few of the fleet.
-  // If its author is a spare that has had to sit out a term, the latest that its name is pledged
-  // in.
-  sits_out: Size = 0,
+  sits_out: Size = 0,  // The floor that its author had when it last sat out a term, if it has.
 }
 
 // A bid has to be in a later term than this, to be sure of a chance at its author's vote.

@@ -34,6 +34,9 @@ pub type Robot {
   // Whom its name has backed in each term, by a vote for another or by a win of its own. A spare is
   // bound by these, or it could make up a second majority in a term.
   pub readonly pledges: Map<Size, RobotId> = Map(),
+  // The latest term in which its name has voted for another, won, or followed a plan. It casts no
+  // vote and takes up no plan below this, so the fleet can't go back to an older one.
+  pub readonly floor: Size = 0,
 }
   claim @id < @watches.size and @tally.heartbeats.size == @watches.size
   claim @excused.size == @watches.size
@@ -59,7 +62,7 @@ pub fn Robot.new(id: RobotId, fleet_size: Size, settings: Settings) -> Robot {
 
   claim every each in result.tally.heartbeats { each.value == heartbeat.blank(fleet_size) }
   claim every count in result.excused { count == 0 }
-  claim result.pledges.is_empty()
+  claim result.pledges.is_empty() and result.floor == 0
 
   Robot {
     id,
@@ -87,8 +90,8 @@ pub fn Robot.robots_heard(self) -> Int { 1 + @watches.count(watch => watch.state
 
 pub fn Robot.hears_majority(self) -> Bool { election.is_majority(@robots_heard(), @watches.size) }
 
-// Takes in the heartbeats that are newer than the ones it has, and follows the newest plan. Then it
-// accuses the robots that it has just learned are cut off.
+// Takes in the heartbeats that are newer than the ones it has, and follows the newest plan if it
+// may. Then it accuses the robots that it has just learned are cut off.
 pub fn Robot.hear(edit self, packet: [Frozen<Heartbeat>], now: Duration) {
   require packet.size == @watches.size
 
@@ -115,15 +118,18 @@ pub fn Robot.hear(edit self, packet: [Frozen<Heartbeat>], now: Duration) {
   claim @own().vote == old @own().vote
   claim @own().plan == old @own().plan or any heard in packet { @own().plan == heard.plan }
 
-  // It never goes back to an older plan, or passes over a newer one.
+  // It never goes back to an older plan. It only passes over a newer one that's below its floor,
+  // and then it says so.
   claim term_of(@own().plan) >= term_of(old @own().plan)
   claim every author, heard in packet {
-    if is_news(old self, author, heard.value) { term_of(@own().plan) >= term_of(heard.plan) }
+    if is_news(old self, author, heard.value) and term_of(heard.plan) > term_of(@own().plan) {
+      term_of(heard.plan) < old @floor and @own().sits_out == old @floor
+    }
   }
 
   @accuse_the_late(now)
   spec start = self
-  var cut_off = List<RobotId>()
+  var cut_off = List<RobotId>(), newest = @own().plan
   for author, heard in packet {
     invariant every other, held in start.tally.heartbeats {
       other == @id
@@ -131,7 +137,7 @@ pub fn Robot.hear(edit self, packet: [Frozen<Heartbeat>], now: Duration) {
           == if other < author { newer(held, packet[other]) } else { held }
     }
 
-    invariant @own() == Heartbeat { ..start.own(), plan: @own().plan }
+    invariant @own() == start.own()
     invariant every other, watch in start.watches {
       if other < author and is_sign_of_life(old self, other, packet[other].value) {
         is_renewed(old self, other, packet[other].value, @watches[other], now)
@@ -162,10 +168,10 @@ pub fn Robot.hear(edit self, packet: [Frozen<Heartbeat>], now: Duration) {
     }
 
     @tally.put(author, heard)
-    if term_of(heard.plan) > term_of(@own().plan) {
-      @publish(Heartbeat { ..@own(), plan: heard.plan })
-    }
+    if term_of(heard.plan) > term_of(newest) { newest = heard.plan }
   }
+
+  if newest is some(plan) and plan.term > term_of(@own().plan) { @follow_or_sit_out(plan) }
 
   spec informed = self
   @accuse_the_cut_off(cut_off)
@@ -228,16 +234,16 @@ pub fn Robot.beat(edit self, now: Duration) -> Packet {
   own.is_cut_off = @settings.reports_cut_off() and @is_half_overdue()
   match election.next_move(@id, @preferred(), @hears_majority(), @tally.heartbeats) {
     :wait => {}
-    :vote(candidacy) if @breaks_pledge(candidacy) => {
-      own.sits_out = @pledges.keys().max() else panic("it has a pledge to break")
+    :vote(candidacy) if candidacy.term < @floor or @breaks_pledge(candidacy) => {
+      own.sits_out = @floor
     }
     :vote(candidacy) => {
       own.vote = candidacy
-      if candidacy.candidate != @id { @pledges[candidacy.term] = candidacy.candidate }
+      if candidacy.candidate != @id { @pledge(candidacy) }
     }
     :issue_plan(candidacy) => {
       own.plan = candidacy
-      @pledges[candidacy.term] = @id
+      @pledge(candidacy)
     }
   }
 
@@ -245,8 +251,9 @@ pub fn Robot.beat(edit self, now: Duration) -> Packet {
   @tally.heartbeats
 }
 
-// Starts again from what it saved: its own heartbeat, pledges and timeouts, and the number of each
-// robot's newest heartbeat. It accuses itself, so the restart counts even if nobody missed one.
+// Starts again from what it saved: its own heartbeat, pledges, floor and timeouts, and the number
+// of each robot's newest heartbeat. It accuses itself, so the restart counts even if nobody missed
+// one.
 pub fn Robot.restart(edit self, now: Duration) {
   claim @own().vote == old @own().vote and @own().plan == old @own().plan
   claim @own().accusations
@@ -255,7 +262,7 @@ pub fn Robot.restart(edit self, now: Duration) {
     author == @id or each.value == heartbeat.blank(@watches.size)
   }
 
-  claim @excused == old @excused
+  claim @excused == old @excused and @floor == old @floor
   claim @own().sequence == old @own().sequence
   claim @own().restarts == old @own().restarts + 1 and @own().started_at == now
 
@@ -291,6 +298,7 @@ pub fn Robot.spare(self, now: Duration) -> Robot {
   claim result.own().accusations
     == @own().accusations.with_item_at(@id, @own().accusations[@id] + 1)
   claim result.excused == @excused and identical(result.pledges, @pledges)
+  claim result.floor == @floor
   claim result.own().sequence == @own().sequence
   claim result.own().restarts == @own().restarts + 1 and result.own().started_at == now
 
@@ -299,6 +307,20 @@ pub fn Robot.spare(self, now: Duration) -> Robot {
   spare.publish(Heartbeat { ..spare.own(), vote: none, plan: none, sits_out: 0 })
   spare.watches = @watches.map(watch => watch.for_spare(@settings.timeout, now))
   spare
+}
+
+fn Robot.follow_or_sit_out(edit self, plan: Candidacy) {
+  if plan.term < @floor {
+    @publish(Heartbeat { ..@own(), sits_out: @floor })
+  } else {
+    @publish(Heartbeat { ..@own(), plan })
+    @floor = plan.term
+  }
+}
+
+fn Robot.pledge(edit self, bid: Candidacy) {
+  @pledges[bid.term] = bid.candidate
+  @floor = bid.term
 }
 
 // Whether its name has backed another candidate in this term, or has already won it. Only a spare
