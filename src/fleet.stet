@@ -41,6 +41,19 @@ pub type Fleet {
     @robots.size == old @robots.size
       and every id, term in old @highest_followed { @highest_followed[id] >= term }
   }
+  // A name's floor is at or above each term that it has followed or is pledged in.
+  claim every id, robot in @robots {
+    robot.floor >= @highest_followed[id] and every term, _ in robot.pledges { robot.floor >= term }
+  }
+  // A plan that's issued after one of a higher term can never be followed by a majority.
+  claim every later, win in @wins {
+    every earlier in 0..later { @wins[earlier].term <= win.term or is_shut_out(@robots, win) }
+  }
+  claim every method {
+    every plan: Candidacy {
+      if has_ruled(old self, plan) { has_ruled(self, plan) }
+    }
+  }
   // Whatever a robot knows or a packet carries, its author really said.
   claim every robot in @robots { is_genuine(robot.tally.heartbeats, @robots, @wins) }
   claim every _, packet in @packets { is_genuine(packet, @robots, @wins) }
@@ -59,6 +72,28 @@ spec fn with_plan_of(highest_followed: [Int], robot: Robot) -> [Int] {
 
 spec fn has_majority(robots: [Robot], bid: Candidacy) -> Bool {
   2 * robots.count(voter => backs(voter, bid)) > robots.size
+}
+
+// A majority doesn't follow this plan, and their floors will always keep them from it.
+spec fn is_shut_out(robots: [Robot], plan: Candidacy) -> Bool {
+  2 * robots.count(robot => refuses(robot, plan)) > robots.size
+}
+
+spec fn refuses(robot: Robot, plan: Candidacy) -> Bool {
+  robot.floor > plan.term and robot.own().plan != plan
+}
+
+// What stays true for good once a majority has followed a plan: no higher term was won before it,
+// and every plan of a lower term is shut out.
+pub spec fn has_ruled(fleet: Fleet, plan: Candidacy) -> Bool {
+  is_won_in_order(fleet.wins, plan)
+    and every older: Candidacy { older.term >= plan.term or is_shut_out(fleet.robots, older) }
+}
+
+spec fn is_won_in_order(wins: [Candidacy], plan: Candidacy) -> Bool {
+  any issued, win in wins {
+    win == plan and every earlier in 0..issued { wins[earlier].term <= plan.term }
+  }
 }
 
 spec fn is_genuine(heartbeats: [Frozen<Heartbeat>], robots: [Robot], wins: [Candidacy]) -> Bool {
@@ -104,6 +139,13 @@ pub fn Fleet.beat(edit self, id: RobotId, now: Duration) -> PacketId {
   @highest_followed = proof_only(with_plan_of(@highest_followed, @robots[id]))
   if own.plan is some(plan) and own.plan != followed {
     proof known_votes_were_cast(before.robots[id].tally.heartbeats, @robots, plan)
+
+    // If a higher term has been won already, those who voted for that have floors above this plan.
+    prove not @wins.has(plan)
+    prove every win in @wins { win.term <= plan.term or is_shut_out(@robots, plan) } by {
+      if win.term > plan.term { backers_refuse(before.robots, @robots, win, plan) }
+    }
+
     @wins.push(plan)
   }
 
@@ -199,6 +241,12 @@ pub spec fn only_changed(before: [Robot], after: [Robot], id: Int) -> Bool {
     and every other, robot in before { other == id or after[other] == robot }
 }
 
+pub spec fn is_issued_before(wins: [Candidacy], first: Candidacy, second: Candidacy) -> Bool {
+  any later in 0..wins.size {
+    any earlier in 0..later { wins[earlier] == first and wins[later] == second }
+  }
+}
+
 pub proof fn one_winner_in_a_term(fleet: Fleet, first: Candidacy, second: Candidacy) {
   require fleet.wins.has(first), fleet.wins.has(second), first.term == second.term
 
@@ -213,6 +261,36 @@ pub proof fn plans_have_a_majority(fleet: Fleet, id: RobotId) {
 
   claim if fleet.robots[id].own().plan is some(plan) {
     fleet.wins.has(plan) and has_majority(fleet.robots, plan)
+  }
+}
+
+// A plan that a majority follows is in no lower term than any that has ruled before it.
+pub proof fn a_majority_rules(fleet: Fleet, plan: Candidacy) {
+  require 2 * fleet.robots.count(robot => robot.own().plan == plan) > fleet.robots.size
+
+  claim has_ruled(fleet, plan)
+  claim every earlier: Candidacy {
+    if has_ruled(fleet, earlier) { earlier.term <= plan.term }
+  }
+
+  counts_overlap(fleet.robots, robot => robot.own().plan == plan, robot => refuses(robot, plan))
+  prove not is_shut_out(fleet.robots, plan)
+}
+
+// Whatever was issued before a plan that has ruled is in a lower term.
+pub proof fn rulers_are_issued_in_order(fleet: Fleet) {
+  claim every first: Candidacy {
+    every second: Candidacy {
+      if has_ruled(fleet, second) and is_issued_before(fleet.wins, first, second) {
+        first.term < second.term
+      }
+    }
+  }
+
+  prove every later in 0..fleet.wins.size {
+    every earlier in 0..later { fleet.wins[earlier].term != fleet.wins[later].term }
+  } by {
+    terms_differ(fleet, earlier, later)
   }
 }
 

@@ -1,6 +1,8 @@
 // What the charts need to know about a run.
-import ./fleet { Fleet }
-import ./heartbeat { Candidacy, RobotId }
+part proofs/history
+
+import ./fleet { Fleet, a_majority_rules, has_ruled }
+import ./heartbeat { Candidacy, RobotId, term_of }
 import ./robot { Robot }
 import ./stability { Stance, is_stable }
 import ./timeline { Span, Timeline, changed_at }
@@ -36,6 +38,22 @@ pub spec fn is_stance_of(stance: Stance?, robot: Robot, is_running: Bool) -> Boo
   }
 }
 
+// Each stable plan so far has ruled this fleet, and their terms never fall.
+pub spec fn is_in_order(leadership: [Span<Candidacy?>], fleet: Fleet) -> Bool {
+  every later, span in leadership {
+    if span.value is some(plan) {
+      has_ruled(fleet, plan)
+        and every earlier in 0..later { term_of(leadership[earlier].value) <= plan.term }
+    }
+  }
+}
+
+spec fn has_real_plans(stances: [Stance?], robots: [Robot]) -> Bool {
+  stances.size == robots.size and every id, stance in stances {
+    if stance is some(held) { held.plan == robots[id].own().plan }
+  }
+}
+
 pub fn History.new(fleet_size: Size, duration: Duration) -> History {
   History {
     duration,
@@ -56,6 +74,10 @@ pub fn History.observe(edit self, fleet: Fleet, id: RobotId, is_running: Bool, n
     @preferences[other] == before or changed_at(before, @preferences[other], now)
   }
 
+  claim if is_in_order(old @leadership.spans, fleet) and has_real_plans(@stances, fleet.robots) {
+    is_in_order(@leadership.spans, fleet)
+  }
+
   for candidacy in fleet.wins[@wins.size..] { @wins.push(Win { at: now, candidacy }) }
 
   robot = fleet.robots[id]
@@ -69,6 +91,9 @@ pub fn History.observe(edit self, fleet: Fleet, id: RobotId, is_running: Bool, n
   @stances[id] = stance
   @preferences[id].set(now, stance?.preferred)
   @leadership.set(now, stability.stable_plan(@stances))
+  if @leadership.latest().value is some(plan) {
+    proof a_stable_plan_rules(@stances, fleet, plan)
+  }
 }
 
 // Takes the samples that are due by `now`. It's called before anything happens at that time.

@@ -127,6 +127,9 @@ pub fn Robot.hear(edit self, packet: [Frozen<Heartbeat>], now: Duration) {
     }
   }
 
+  claim keeps_to_floor(old self, self)
+  claim @floor == if @own().plan == old @own().plan { old @floor } else { term_of(@own().plan) }
+
   @accuse_the_late(now)
   spec start = self
   var cut_off = List<RobotId>(), newest = @own().plan
@@ -138,6 +141,14 @@ pub fn Robot.hear(edit self, packet: [Frozen<Heartbeat>], now: Duration) {
     }
 
     invariant @own() == start.own()
+    invariant term_of(newest) >= term_of(@own().plan)
+    invariant newest == @own().plan or any each in packet { newest == each.plan }
+    invariant every other in 0..author {
+      if is_news(old self, other, packet[other].value) {
+        term_of(packet[other].plan) <= term_of(newest)
+      }
+    }
+
     invariant every other, watch in start.watches {
       if other < author and is_sign_of_life(old self, other, packet[other].value) {
         is_renewed(old self, other, packet[other].value, @watches[other], now)
@@ -212,6 +223,17 @@ pub fn Robot.beat(edit self, now: Duration) -> Packet {
       and @preferred() == @id
       and plan.term > term_of(old @own().plan)
       and 2 * (old @tally).heartbeats.count(each => each.vote == plan) > @watches.size)
+
+  // Its floor rises to the term of a vote for another, or of a win, and it does neither below it.
+  claim if is_vote_in_order(old self) { keeps_to_floor(old self, self) }
+  claim @floor
+    == if @own().plan != old @own().plan {
+      term_of(@own().plan)
+    } else if @own().vote != old @own().vote and @own().vote?.candidate != @id {
+      term_of(@own().vote)
+    } else {
+      old @floor
+    }
 
   // It breaks no pledge, makes none without a vote, and doesn't win a term that's pledged already.
   claim if is_vote_in_order(old self) { is_vote_in_order(self) and keeps_pledges(old self, self) }
@@ -462,13 +484,26 @@ pub spec fn keeps_pledges(before: Robot, after: Robot) -> Bool {
   every term, candidate in before.pledges { after.pledges.get(term) == candidate }
 }
 
-// A vote for another is pledged, and a bid that the robot could still win is in an unpledged term.
+// Its floor hasn't fallen, and it has cast no vote and taken up no plan below it.
+pub spec fn keeps_to_floor(before: Robot, after: Robot) -> Bool {
+  after.floor >= before.floor
+    and (if after.own().vote is some(vote) {
+      before.own().vote == vote or vote.term >= before.floor
+    })
+    and (if after.own().plan is some(plan) {
+      before.own().plan == plan or plan.term >= before.floor
+    })
+}
+
+// A vote for another is pledged. A bid that the robot could still win is in an unpledged term, and
+// isn't below its floor.
 pub spec fn is_vote_in_order(robot: Robot) -> Bool {
   vote = robot.own().vote else return true
   if vote.candidate != robot.id {
     backs(robot, vote)
   } else {
-    vote.term <= term_of(robot.own().plan) or not robot.pledges.has(vote.term)
+    vote.term <= term_of(robot.own().plan)
+      or (not robot.pledges.has(vote.term) and vote.term >= robot.floor)
   }
 }
 

@@ -1,8 +1,8 @@
 // Runs a scenario in simulated time. The same scenario and seed always give the same run.
 import random
-import ./fleet { Fleet, PacketId, made_against }
+import ./fleet { Fleet, PacketId, is_issued_before, made_against, rulers_are_issued_in_order }
 import ./heartbeat { Candidacy, Heartbeat, RobotId }
-import ./history { History, is_stance_of }
+import ./history { History, is_in_order, is_stance_of }
 import ./network { Network }
 import ./robot { accusations_allowed, is_fresh, knows_the_same_of_others }
 import ./scenario { Change, Scenario }
@@ -34,6 +34,7 @@ type Simulation {
   claim every id, robot in @fleet.robots {
     is_stance_of(@history.stances[id], robot, @is_running[id])
   }
+  claim is_in_order(@history.leadership.spans, @fleet)
 
 // No stable period has a lower term, or a plan that was issued earlier, than one before it.
 spec fn never_goes_back(leadership: [Span<Candidacy?>], wins: [Candidacy]) -> Bool {
@@ -43,12 +44,6 @@ spec fn never_goes_back(leadership: [Span<Candidacy?>], wins: [Candidacy]) -> Bo
         plan.term >= given_up.term and not is_issued_before(wins, plan, given_up)
       }
     }
-  }
-}
-
-spec fn is_issued_before(wins: [Candidacy], first: Candidacy, second: Candidacy) -> Bool {
-  any later in 0..wins.size {
-    any earlier in 0..later { wins[earlier] == first and wins[later] == second }
   }
 }
 
@@ -62,6 +57,7 @@ pub fn run(scenario: Scenario) -> Outcome {
   }
 
   simulation.history.sample(simulation.fleet, scenario.duration)
+  proof rulers_are_issued_in_order(simulation.fleet)
   Outcome { fleet: simulation.fleet, history: simulation.history }
 }
 
@@ -70,7 +66,8 @@ fn Simulation.new(scenario: Scenario) -> Simulation {
   fleet = Fleet.new(size, scenario.settings)
   var history = History.new(size, scenario.duration)
   for id in 0..size {
-    invariant history.stances.size == size
+    invariant history.stances.size == size and is_in_order(history.leadership.spans, fleet)
+    invariant every unseen in id..size { history.stances[unseen] is none }
     invariant every seen in 0..id {
       is_stance_of(history.stances[seen], fleet.robots[seen], true)
     }

@@ -20,6 +20,9 @@ pub fn Timeline.new<T>(duration: Duration, take value: T) -> Timeline<T> {
 pub fn Timeline.set<T: Equal + Copy>(edit self, now: Duration, take value: T) {
   claim @latest().value == old value
   claim changed_at(old self, self, now)
+  claim every index in 0..@spans.size - 1 {
+    index < old @spans.size and @spans[index].value == (old @spans)[index].value
+  }
 
   last = @spans.pop() else panic("a timeline has at least one span")
   if not (last.from <= now < last.to) { panic("a change is out of order, or after the end") }

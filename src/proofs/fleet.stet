@@ -1,4 +1,4 @@
-// Lemmas that compare two lists robot by robot.
+// Lemmas for the fleet's claims. Most compare two lists robot by robot.
 part of fleet
 
 proof fn known_votes_were_cast(known: [Frozen<Heartbeat>], robots: [Robot], bid: Candidacy) {
@@ -17,4 +17,23 @@ proof fn majority_lasts(before: [Robot], after: [Robot], bid: Candidacy) {
   claim before.count(voter => backs(voter, bid)) <= after.count(voter => backs(voter, bid))
 
   if before.size > 0 { majority_lasts(before[1..], after[1..], bid) }
+}
+
+proof fn backers_refuse(before: [Robot], after: [Robot], win: Candidacy, plan: Candidacy) {
+  require before.size == after.size
+  require every id, voter in before { not backs(voter, win) or refuses(after[id], plan) }
+
+  claim before.count(voter => backs(voter, win)) <= after.count(robot => refuses(robot, plan))
+
+  if before.size > 0 { backers_refuse(before[1..], after[1..], win, plan) }
+}
+
+proof fn terms_differ(fleet: Fleet, earlier: Int, later: Int) {
+  require 0 <= earlier < later < fleet.wins.size
+
+  claim fleet.wins[earlier].term != fleet.wins[later].term
+
+  if fleet.wins[earlier].term == fleet.wins[later].term {
+    one_winner_in_a_term(fleet, fleet.wins[earlier], fleet.wins[later])
+  }
 }
