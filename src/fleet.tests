@@ -106,8 +106,21 @@ fn Model.check_voting(self, before: Robot, after: Robot) {
   expect after.own().vote == expected.vote and after.own().sits_out == expected.sits_out
 }
 
-// Lets the robots act in a random order, while packets are lost, repeated and delivered late.
-// Returns the number of terms that were won.
+// From here every packet reaches every robot, and they must all come to follow one leader's plan.
+fn check_recovery(take fleet: Fleet, now: Duration) {
+  for _ in 0..10 {
+    for sender in 0..fleet.robots.size {
+      packet = fleet.beat(sender, now)
+      for receiver in 0..fleet.robots.size { fleet.deliver(packet, receiver, now) }
+    }
+  }
+
+  expect fleet.robots[0].own().plan is some(plan)
+    and fleet.robots.all(each => each.own().plan == plan and each.preferred() == plan.candidate)
+}
+
+// Lets the robots act in a random order, while packets are lost, repeated and delivered late. Now
+// and then, it checks that they could recover. Returns the number of terms that were won.
 fn run_against_model(
   seed: Int,
   size: Size,
@@ -118,7 +131,7 @@ fn run_against_model(
   var rng = random.new(seed), now = 0s
   var fleet = Fleet.new(size, Settings { timeout: 2s, timeout_step: 100ms, when_cut_off, margin })
   var model = Model { known: List.filled(size, Set<Accusation>()), followed: List.filled(size, 0) }
-  for _ in 0..2000 {
+  for step in 1..=2000 {
     now += rng.below(100) * 1ms
     id = rng.below(size)
     roll = rng.below(100)
@@ -148,6 +161,7 @@ fn run_against_model(
     model.check(fleet, fleet.robots[id])
     model.check_no_going_back(fleet, fleet.robots[id])
     expect fleet.robots[id].floor == model.floor(id)
+    if step % 100 == 0 { check_recovery(fleet, now) }
   }
 
   fleet.wins.size

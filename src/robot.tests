@@ -374,3 +374,30 @@ test "a bid that hadn't won doesn't bind the spare" {
   talk(edit robots, 0, 1, rounds: 3)
   expect robots[0].own().plan == Candidacy { term: 1, candidate: 1 }
 }
+
+test "a robot sits out a plan below its floor, and goes on saying so after a restart" {
+  var robots = elected_trio()
+  robots[0].restart(3s)
+  send(edit robots, 0, [1], 3s)
+  send(edit robots, 1, [2], 3s)
+  send(edit robots, 2, [], 3s)
+  expect robots[2].own().vote == Candidacy { term: 2, candidate: 1 }
+
+  robots[2] = robots[2].spare(3s)
+  send(edit robots, 0, [2], 3s)
+  robots[2].restart(3s)
+  expect robots[2].floor == 2 and robots[2].own().plan is none and robots[2].own().sits_out == 2
+}
+
+test "a spare doesn't take up its own name's plan below its floor" {
+  var robots = elected_trio()
+  robots[0].restart(3s)
+  send(edit robots, 0, [1], 3s)
+  send(edit robots, 1, [0], 3s)
+  send(edit robots, 0, [], 3s)
+  expect robots[0].floor == 2 and robots[0].own().plan == Candidacy { term: 1, candidate: 0 }
+
+  robots[0] = robots[0].spare(3s)
+  send(edit robots, 2, [0], 3s)
+  expect robots[0].own().plan is none and robots[0].own().sits_out == 2
+}

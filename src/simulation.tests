@@ -169,10 +169,14 @@ test "after any trouble, the least accused leads once all are back in touch" (
   has_spares = each(false, true)
   busy = busy_scenario(seed, if each(false, true) { margin } else { none }, has_spares)
   ids = List.filled_by(busy.names.size, id => id)
+
+  // A restart has a robot forget who sat out, so this also tries leaving the running ones alone.
+  stances = run(busy).history.stances
+  restarted = if each(true, false) { ids } else { ids.filter(id => stances[id] is none) }
   repairs = parser.parse("""
     robots {busy.names.join(" ")}
     at {run_ms}ms link * -> * delay 1ms
-    {busy.names.map(name => "at {run_ms}ms restart {name}").join("\n")}
+    {restarted.map(id => "at {run_ms}ms restart r{id}").join("\n")}
     """)
   events = busy.events.filter(event => event.at < busy.duration) + repairs.events
   outcome = run(Scenario { ..busy, duration: busy.duration + 100ms, events })
@@ -180,6 +184,9 @@ test "after any trouble, the least accused leads once all are back in touch" (
   least_accused = ids.map(id => (outcome.fleet.accusations_against(id), id)).sorted()[0].1
   expect outcome.final_leader() == least_accused
   expect outcome.final_preferences().all(id => id == least_accused)
+  expect outcome.fleet.robots.all(
+    each => each.own().plan == outcome.history.leadership.latest().value
+  )
 }
 
 // b restarts at 1m, and doesn't hear a until 1m20s.
