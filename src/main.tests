@@ -47,3 +47,12 @@ test "--svg saves a picture, and never over the scenario" with scenarios {
     expect run_command("trio --svg missing/out.svg").exit_code == 3
   })
 }
+
+test "the picture's caption says how long the leader was out of touch" with scenarios {
+  with_tool(() => {
+    line = "The leader was out of touch for 8:50.595 of that time."
+    result = run_command("- --svg out.svg", input: "robots a b c\nlink * -> *\nat 1m cut * -> a")
+    expect result.stdout.contains("% of the run.\n{line}\n")
+    expect scenarios.read_file("out.svg") is some(svg) and svg.contains(">{line}<")
+  })
+}

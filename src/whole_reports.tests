@@ -509,6 +509,7 @@ test "a spare's timeouts start again, so a lost leader is replaced as quickly as
       cy               4         4      2  bo       term 2
 
     Leadership was stable for 91.2% of the run.
+    The leader was out of touch for 0:02.757 of that time.
     The longest time with no stable leader was 0:23.540, from 3:00.
     At the end, bo leads in term 2.
 
@@ -855,6 +856,101 @@ test "a term that's won after a higher one is never stable" {
 
     Leadership was stable for 69.0% of the run.
     The longest time with no stable leader was 3:05.648, from 0:00.
+    At the end, b leads in term 2.
+
+    """
+}
+
+test "the report says how long a leader was stable through a blackout" {
+  text = """
+    robots a b c
+    duration 2h
+    link * -> *
+    at 1m crash b
+    at 31m restart b
+    at 32m crash c
+    at 62m restart c
+    at 90m cut * -> *
+    """
+  expect report_for(text) == """
+    3 robots for 2:00:00, with seed 1
+
+    Stable leader (· none, ~ changed)
+           ~AAAAAAAAAAAAAAAAAAAAAAAAAAAAAAAAAAAAAAAAAAAAAAAAAAAAAAAAAAAAAAAAAAAAAAA
+    Whom each robot prefers (· it's down, ~ changed)
+      A a  AAAAAAAAAAAAAAAAAAAAAAAAAAAAAAAAAAAAAAAAAAAAAAAAAAAAAAAAAAAAAAAAAAAAAAAA
+      B b  ~·················~AAAAAAAAAAAAAAAAAAAAAAAAAAAAAAAAAAAAAAAAAAAAAAAAAAAAA
+      C c  AAAAAAAAAAAAAAAAAAA~·················~AAAAAAAAAAAAAAAAAAAAAAAAAAAAAAAAAA
+    New accusations against each robot (· none, █ 26)
+      A a  ······················································██████████████████
+      B b  ▄█████████████████▆···································██████████████████
+      C c  ···················▆█████████████████▃················██████████████████
+           |0:00             |30:00            |1:00:00          |1:30:00          |2:00:00
+
+    Terms won
+      term  leader  plan issued
+         1  a          0:07.405
+
+    Stable periods
+      term  leader      from       to       length
+         1  a       0:07.905  2:00:00  1:59:52.095
+
+    At the end
+      robot  accusations  restarts  hears  prefers  follows
+      a              448         0      1  a        term 1
+      b              899         1      1  a        term 1
+      c              899         1      1  a        term 1
+
+    Leadership was stable for 99.8% of the run.
+    The leader was out of touch for 29:50.852 of that time.
+    The longest time with no stable leader was 0:07.905, from 0:00.
+    At the end, a leads in term 1.
+
+    """
+}
+
+test "a leader that's deaf, and then one that's unheard, is out of touch" {
+  text = """
+    robots a b c
+    link * -> *
+    at 1m cut * -> a
+    at 4m link * -> a
+    at 6m cut a -> *
+    """
+  expect report_for(text) == """
+    3 robots for 10:00, with seed 1
+
+    Stable leader (· none, ~ changed)
+           ~AAAAAAAAAAAAAAAAAAAAAAAAAAAAAAAAAAAAAAAAAAAAAAAAAAAAA~~BBBBBBBBBBBBBBBB
+    Whom each robot prefers (· it's down, ~ changed)
+      A a  AAAAAAAAAAAAAAAAAAAAAAAAAAAAAAAAAAAAAAAAAAAAAAAAAAAAAA~BBBBBBBBBBBBBBBBB
+      B b  AAAAAAAAAAAAAAAAAAAAAAAAAAAAAAAAAAAAAAAAAAAAAAAAAAAAAA~BBBBBBBBBBBBBBBBB
+      C c  AAAAAAAAAAAAAAAAAAAAAAAAAAAAAAAAAAAAAAAAAAAAAAAAAAAAAA~BBBBBBBBBBBBBBBBB
+    New accusations against each robot (· none, █ 4)
+      A a  ············································▄▄▄▄▄▄▄█▄▄▄▄▄▄▄▄▄▄▄▄▄▄▄▄▄▄▄▄
+      B b  ········▂▂▂▂▂▂▂▂▄▂▂▂▂▂▂▂▂▂▂▂▂···········································
+      C c  ········▂▂▂▂▂▂▂▂▄▂▂▂▂▂▂▂▂▂▂▂▂···········································
+           |0:00             |2:30             |5:00             |7:30             |10:00
+
+    Terms won
+      term  leader  plan issued
+         1  a          0:07.405
+         2  b          7:41.040
+
+    Stable periods
+      term  leader      from        to    length
+         1  a       0:07.905  7:37.148  7:29.243
+         2  b       7:41.540     10:00  2:18.460
+
+    At the end
+      robot  accusations  restarts  hears  prefers  follows
+      a               58         0      3  b        term 2
+      b               22         0      2  b        term 2
+      c               22         0      2  b        term 2
+
+    Leadership was stable for 97.9% of the run.
+    The leader was out of touch for 4:20.135 of that time.
+    The longest time with no stable leader was 0:07.905, from 0:00.
     At the end, b leads in term 2.
 
     """
