@@ -1,9 +1,11 @@
 // Compares a run's history with a plain replay, which looks at every robot in every millisecond.
 // The replay also holds each robot's deadlines and accusations against stopwatches and a ledger.
 import random
+import ./clock_time { clock }
 import ./heartbeat { Packet }
 import ./ledger { Ledger }
 import ./network { Network }
+import ./report
 import ./samples { SmallMargin, busy_scenario, run_ms }
 import ./scenario { Change, Scenario }
 import ./simulation
@@ -15,6 +17,8 @@ type Replay {
   robots: List<Robot>,
   is_up: List<Bool>,
   stopwatches: List<List<Stopwatch>>,  // By robot, and then by the one that it waits for.
+  // Whose stopwatches were late when each robot last acted, which is as much as it has noticed.
+  overdue: List<List<Bool>>,
   ledgers: List<Ledger>,
   network: Network,
   jobs: List<List<Job>>,  // By millisecond.
@@ -27,6 +31,7 @@ fn Replay.new(scenario: Scenario) -> Replay {
     robots: List.filled_by(size, id => Robot.new(id, size, scenario.settings)),
     is_up: List.filled(size, true),
     stopwatches: List.filled(size, List.filled(size, Stopwatch.new(scenario.settings))),
+    overdue: List.filled(size, List.filled(size, false)),
     ledgers: List.filled_by(size, id => Ledger.new(id, size, scenario.settings)),
     network: Network.new(size, scenario.seed),
     jobs: List.filled(run_ms, List<Job>()),
@@ -98,13 +103,14 @@ fn Replay.stop(edit self, id: RobotId, now: Duration) {
 }
 
 // Is called whenever a robot has acted.
-fn Replay.check_deadlines(self, id: RobotId, now: Duration) {
+fn Replay.check_deadlines(edit self, id: RobotId, now: Duration) {
   for other, watch in @robots[id].watches {
     if other == id { continue }
     stopwatch = @stopwatches[id][other]
     expect watch.timeout == stopwatch.timeout
     expect watch.deadline - now == stopwatch.timeout - stopwatch.waited
     expect (watch.state is :on_time) == stopwatch.is_heard
+    @overdue[id][other] = stopwatch.is_late
   }
 
   @check_accusations(id)
@@ -152,18 +158,31 @@ fn Replay.stable_plan(self) -> Candidacy? {
   })
 }
 
+fn Replay.is_out_of_touch(self, leader: RobotId) -> Bool {
+  lost = @robots.count(each => {
+    id = each.id
+    id != leader and (not @is_up[id] or @overdue[leader][id] or @overdue[id][leader])
+  })
+
+  lost >= @robots.size - lost
+}
+
 fn check_against_replay(scenario: Scenario) {
   outcome = simulation.run(scenario)
   record = outcome.history
   periods = record.stable_periods()
 
-  var replay = Replay.new(scenario)
+  var replay = Replay.new(scenario), out_of_touch = 0s
   for ms in 0..run_ms {
     now = ms * 1ms
     replay.run_millisecond(now, scenario.heartbeat)
     expect record.leadership.span_at(now).value == replay.stable_plan()
     expect periods.first_where(period => period.from <= now < period.to)?.value
       == replay.stable_plan()
+    if replay.stable_plan() is some(plan) and replay.is_out_of_touch(plan.candidate) {
+      out_of_touch += 1ms
+    }
+
     for id in 0..scenario.names.size {
       expect record.preferences[id].span_at(now).value == replay.preference(id)
       expect record.samples[ms][id] == replay.robots.sum(each => each.own().accusations[id])
@@ -172,6 +191,14 @@ fn check_against_replay(scenario: Scenario) {
 
   expect record.wins == replay.wins
   expect outcome.fleet.robots == replay.robots
+
+  verdict = report.verdict(scenario, outcome)
+  if out_of_touch == 0s {
+    expect not verdict.contains("out of touch")
+  } else {
+    expect verdict.lines()[1]
+      == "The leader was out of touch for {clock(out_of_touch)} of that time."
+  }
 }
 
 test "at every millisecond, the history shows what a plain replay does" (seed: Int) {
