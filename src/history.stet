@@ -17,6 +17,8 @@ pub type History {
   pub readonly stances: List<Stance?>,                 // The latest, by robot.
   pub readonly preferences: List<Timeline<RobotId?>>,  // By robot, and none while it's down.
   pub readonly leadership: Timeline<Candidacy?>,       // The stable plan, if there is one.
+  // True while there's a stable leader, and it's out of touch.
+  pub readonly out_of_touch: Timeline<Bool>,
   pub readonly wins: List<Win> = [],
   pub readonly samples: List<List<Int>> = [],  // The accusations so far against each robot.
 }
@@ -60,6 +62,7 @@ pub fn History.new(fleet_size: Size, duration: Duration) -> History {
     stances: List.filled(fleet_size, none),
     preferences: List.filled(fleet_size, Timeline<RobotId?>.new(duration, none)),
     leadership: Timeline<Candidacy?>.new(duration, none),
+    out_of_touch: Timeline<Bool>.new(duration, false),
   }
 }
 
@@ -87,13 +90,34 @@ pub fn History.observe(edit self, fleet: Fleet, id: RobotId, is_running: Bool, n
     none
   }
 
-  if stance == @stances[id] { return }
+  if stance == @stances[id] {
+    if @could_change_contact(fleet, id) { @record_contact(fleet, now) }
+    return
+  }
+
   @stances[id] = stance
   @preferences[id].set(now, stance?.preferred)
   @leadership.set(now, stability.stable_plan(@stances))
   if @leadership.latest().value is some(plan) {
     proof a_stable_plan_rules(@stances, fleet, plan)
   }
+
+  @record_contact(fleet, now)
+}
+
+// A follower's step only changes its own contact with the leader. So it can't lose the leader its
+// majority if it's in touch, or bring one back if it isn't. Counting after every packet would slow
+// a large run by 70%.
+fn History.could_change_contact(self, fleet: Fleet, id: RobotId) -> Bool {
+  leader = @leadership.latest().value?.candidate else return false
+  id == leader
+    or stability.is_in_touch(fleet.robots, @stances, leader, id) == @out_of_touch.latest().value
+}
+
+fn History.record_contact(edit self, fleet: Fleet, now: Duration) {
+  is_out_of_touch = @leadership.latest().value is some(plan)
+    and stability.is_out_of_touch(fleet.robots, @stances, plan.candidate)
+  @out_of_touch.set(now, is_out_of_touch)
 }
 
 // Takes the samples that are due by `now`. It's called before anything happens at that time.
@@ -106,6 +130,10 @@ pub fn History.sample(edit self, fleet: Fleet, now: Duration) {
 
 pub fn History.stable_periods(self) -> List<Span<Candidacy>> {
   @leadership.spans.filter_map(span => Span { from: span.from, to: span.to, value: try span.value })
+}
+
+pub fn History.time_out_of_touch(self) -> Duration {
+  @out_of_touch.spans.filter(span => span.value).sum(span => span.length())
 }
 
 // The longest time with no stable leader, and of those the earliest.

@@ -179,9 +179,9 @@ fn check_against_replay(scenario: Scenario) {
     expect record.leadership.span_at(now).value == replay.stable_plan()
     expect periods.first_where(period => period.from <= now < period.to)?.value
       == replay.stable_plan()
-    if replay.stable_plan() is some(plan) and replay.is_out_of_touch(plan.candidate) {
-      out_of_touch += 1ms
-    }
+    is_out = replay.stable_plan() is some(plan) and replay.is_out_of_touch(plan.candidate)
+    expect record.out_of_touch.span_at(now).value == is_out
+    if is_out { out_of_touch += 1ms }
 
     for id in 0..scenario.names.size {
       expect record.preferences[id].span_at(now).value == replay.preference(id)

@@ -94,10 +94,17 @@ pub fn verdict(scenario: Scenario, outcome: Outcome) -> Text {
   stable_ms = outcome.history.stable_periods().sum(period => period.length().ms())
   tenths = stable_ms * 1000 / scenario.duration.ms()
   share = "Leadership was stable for {tenths / 10}.{tenths % 10}% of the run."
+  out_of_touch = outcome.history.time_out_of_touch()
+  warning = if out_of_touch > 0s {
+    "The leader was out of touch for {clock(out_of_touch)} of that time.\n"
+  } else {
+    ""
+  }
+
   gap = outcome.history.longest_gap()
   longest =
     "The longest time with no stable leader was {clock(gap.length())}, from {clock(gap.from)}."
-  "{share}\n{longest}\n{ending(scenario, outcome)}\n"
+  "{share}\n{warning}{longest}\n{ending(scenario, outcome)}\n"
 }
 
 fn ending(scenario: Scenario, outcome: Outcome) -> Text {

@@ -423,7 +423,7 @@ fn Robot.accuse_the_cut_off(edit self, authors: [RobotId]) {
 
   claim only_accused(old self, self)
   claim every each in 0..@watches.size {
-    due = Int(authors.has(each) and has_margin_and_accuses_self(self) and is_in_touch(self))
+    due = Int(authors.has(each) and has_margin_and_accuses_self(self) and hears_enough(self))
     is_settled(old self, self, each, due, ceiling_of(old self))
   }
 
@@ -595,7 +595,7 @@ pub spec fn accused_on_hearing(
       has_margin_and_accuses_self(before)
         and heard.is_cut_off
         and is_sign_of_life(before, accused, heard.value)
-        and is_in_touch(after)
+        and hears_enough(after)
     )
     made = made_beyond_deadlines(before, after, accused, now)
     made == (if fits_after_packet(before, after, accused, now) { due } else { 0 })
@@ -672,11 +672,11 @@ pub spec fn accusations_due(robot: Robot, accused: Int, now: Duration) -> Int {
 }
 
 pub spec fn takes_the_blame(robot: Robot) -> Bool {
-  robot.settings.when_cut_off is :accuse_self and not is_in_touch(robot)
+  robot.settings.when_cut_off is :accuse_self and not hears_enough(robot)
 }
 
 // It hears a majority of the fleet, counting itself.
-pub spec fn is_in_touch(robot: Robot) -> Bool {
+pub spec fn hears_enough(robot: Robot) -> Bool {
   2 * (1 + robot.watches.count(watch => watch.state is :on_time)) > robot.watches.size
 }
 

@@ -1,6 +1,7 @@
 // What counts as stable leadership. This is an observer's view, which no one robot has.
 import ./election
 import ./heartbeat { Candidacy, RobotId }
+import ./robot { Robot }
 
 // Where a running robot stands. A robot that's down has no stance.
 pub data Stance { preferred: RobotId, plan: Candidacy? }
@@ -27,6 +28,20 @@ pub fn stable_plan(stances: [Stance?]) -> Candidacy? {
   }
 
   none
+}
+
+// A leader is in touch with itself, and with each running robot while neither is overdue to the
+// other.
+pub fn is_in_touch(robots: [Robot], stances: [Stance?], leader: RobotId, id: RobotId) -> Bool {
+  id == leader
+    or (stances[id] is not none
+      and robots[leader].watches[id].state is not :overdue
+      and robots[id].watches[leader].state is not :overdue)
+}
+
+pub fn is_out_of_touch(robots: [Robot], stances: [Stance?], leader: RobotId) -> Bool {
+  in_touch = robots.count(robot => is_in_touch(robots, stances, leader, robot.id))
+  not election.is_majority(in_touch, robots.size)
 }
 
 pub proof fn one_stable_plan_at_a_time(stances: [Stance?], first: Candidacy, second: Candidacy) {
