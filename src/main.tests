@@ -31,6 +31,8 @@ test "a bad scenario is refused, with its line" with scenarios {
       == refusal("line 2: expected a whole number from 1 to 1000000, not `0`")
     expect run_command("-", input: "robots ada bo cy\nlink * -> *\nat 1m replace *\n")
       == refusal("line 3: no robot is named `*`")
+    expect run_command("-", input: "robots a b c\nduration 1m\nlink * -> * delay 300ms...9s\n")
+      == refusal("line 3: `300ms...9s` has three dots in a row: write two, as in 0.5s..9s")
     scenarios.write_file("binary", [u8(255)])
     expect run_command("binary") == refusal("the scenario isn't UTF-8")
   })
