@@ -120,3 +120,27 @@ test "`replace` names one robot, at the start or later" {
   expect complaint("{start} *") == "2: no robot is named `*`"
   expect complaint("{start}{each("", " a b")}").starts_with("2: expected `link A -> B`")
 }
+
+type Milliseconds = Int where 0 <= it <= 20_000
+
+// One time, as in 500ms, 0.500s or .500s.
+fn spelled(ms: Milliseconds) -> Text {
+  seconds = "{ms / 1000}.{(ms % 1000).zero_pad(3)}s"
+  each("{ms}ms", seconds, copy seconds.trim_prefix("0"))
+}
+
+test "a delay runs as it was meant, or is refused if its dots could be read in two ways" (
+  first: Milliseconds,
+  second: Milliseconds,
+) {
+  (low, high) = (min(first, second), max(first, second))
+  dots = each(2..=5)
+  ending = spelled(high)
+  text = "robots a b\nlink a -> b delay {spelled(low)}{".".repeat(dots)}{ending}"
+  if dots == 2 and not ending.starts_with(".") {
+    expect parse(text).events[0].change is :link(_, quality)
+      and quality == Quality { min_delay: low * 1ms, max_delay: high * 1ms }
+  } else {
+    expect complaint(text).starts_with("2: ")
+  }
+}
