@@ -183,6 +183,11 @@ fn read_quality(words: [Str]) -> Quality {
 }
 
 fn with_delay(quality: Quality, range: Str) -> Quality {
+  // The third dot could be a slip or a decimal point, and the two readings are far apart.
+  if range.contains("...") {
+    fail Mistake { message: "`{range}` has three dots in a row: write two, as in 0.5s..9s" }
+  }
+
   (low, high) = range.cut_text("..")
   min_delay = read_time(low)
   max_delay = read_time(high else low)
