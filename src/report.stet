@@ -117,16 +117,20 @@ fn ending(scenario: Scenario, outcome: Outcome) -> Text {
   stances = outcome.history.stances
   own = stances[id] else return "{start}, which is down."
   followers = stances.filter(stance => stance?.preferred == id and stance?.plan?.candidate == id)
+  newest_followed = followers.map(stance => term_of(stance?.plan)).max() else 0
+  robot = outcome.fleet.robots[id]
   if own.preferred != id {
     "{start}, which itself prefers {scenario.names[own.preferred]}."
-  } else if not outcome.fleet.robots[id].hears_majority() {
+  } else if not robot.hears_majority() {
     "{start}, which hears too few robots to collect their votes."
   } else if not election.is_majority(followers.size, stances.size) {
     "{start}, but isn't yet following a plan from it."
-  } else if followers.any(stance => term_of(stance?.plan) > term_of(own.plan)) {
-    "{start}, a spare that hasn't yet heard of the latest plan under its name."
-  } else {
+  } else if newest_followed <= term_of(own.plan) {
     "{start}, but some still follow an old plan from it."
+  } else if robot.tally.heartbeats.any(heard => term_of(heard.plan) == newest_followed) {
+    "{start}, a spare that has refused an old plan under its name."
+  } else {
+    "{start}, a spare that hasn't yet heard of the latest plan under its name."
   }
 }
 

@@ -175,8 +175,12 @@ fn true_endings(outcome: Outcome) -> List<Text> {
       endings.push("{start}, but some still follow an old plan from it.")
     }
 
-    if plans.any(plan => plan.term > heartbeat.term_of(robot.own().plan)) {
-      endings.push("{start}, a spare that hasn't yet heard of the latest plan under its name.")
+    for plan in plans.filter(plan => plan.term > heartbeat.term_of(robot.own().plan)) {
+      if robot.tally.heartbeats.all(heard => heard.plan != plan) {
+        endings.push("{start}, a spare that hasn't yet heard of the latest plan under its name.")
+      } else if plan.term < robot.floor {
+        endings.push("{start}, a spare that has refused an old plan under its name.")
+      }
     }
 
     return endings
@@ -208,10 +212,25 @@ const uninformed_spare = """
   at 12s replace r0
   """
 
+// r0 is replaced just after it votes for r1 in term 2, and the restarts make its spare the
+// favorite.
+const refusing_spare = """
+  robots r0 r1 r2
+  link * -> *
+  duration 68s
+  at 1m restart r0
+  at 66s replace r0
+  at 66s restart r1
+  at 66s restart r1
+  at 66s restart r2
+  at 66s restart r2
+  """
+
 test "whenever a run ends with no leader, the reason that's given is true" {
   var runs: List<Scenario> = [
     parser.parse(superseded + "restart r2\nrestart r3\nrestart r4\n".repeat(2)),
     parser.parse(uninformed_spare),
+    parser.parse(refusing_spare),
   ]
 
   // Some of these states are brief, so each run is cut short just after each possible event.
@@ -233,7 +252,7 @@ test "whenever a run ends with no leader, the reason that's given is true" {
     reasons.add(reason.bytes.filter(byte => not byte.is_digit()).utf8_lossy())
   }
 
-  expect reasons.size == 7  // Each kind of reason came up.
+  expect reasons.size == 8  // Each kind of reason came up.
 }
 
 const mission: [u8] = embed "../examples/mission.txt"
