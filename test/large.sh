@@ -43,7 +43,8 @@ END
 grep -qE 'no stable leader was 0:[0-9.]+, from 145:00:00' out
 grep -qF 'At the end, b leads in term 2.' out
 
-# For a week, the links change every minute and a robot is replaced. No term is won twice.
+# For a week, the links change every minute and a robot is replaced. No term is won twice,
+# and the stable periods never go back to a lower one.
 {
   printf 'robots r0 r1 r2\nduration 7d\naccusation-margin 2\nwhen-cut-off accuse-self\n'
   for minute in $(seq 0 9999); do
@@ -56,4 +57,7 @@ grep -qF 'At the end, b leads in term 2.' out
 sed -n '/^Terms won/,/^$/p' out | awk '$1 + 0 > 0 { print $1 }' > terms
 test "$(wc -l < terms)" -gt 1000
 test -z "$(sort terms | uniq -d)"
+sed -n '/^Stable periods/,/^$/p' out | awk '$1 + 0 > 0 { print $1 }' > stable
+test "$(wc -l < stable)" -gt 1000
+sort -nc stable
 grep -qE 'At the end, r[01] leads in term' out
