@@ -1,12 +1,7 @@
 # Notes
 
 ## Open questions
-- **May a spare vote in a term that its name has already voted in?** The ticket for `replace` says
-  that a spare begins with no vote. If that were all, it could vote a second time in a term, and two
-  robots could win it, against rule 1. So it does begin with no vote and no plan, but its name's
-  *pledges* go with the name, and it sits out a term in which its vote would break one (see below).
-  That needs the pledges to be handed to a real spare, along with the accusations and heartbeat
-  numbers. If they can't be, rule 1 needs another way, such as a new name for the spare.
+None.
 
 ## Rules that must always hold
 1. At most one robot wins a majority in any numbered term, whatever is lost, repeated, delayed,
@@ -25,14 +20,22 @@
 9. A robot accuses at most once for one cut-off heartbeat, however often that reaches it.
 10. Without a margin there's no ceiling, nothing is excused, and no heartbeat says it's cut off.
 11. A spare follows no plan until it hears of one or wins a term.
+12. A name never takes up a plan in a lower term than one that it has followed, even across a swap.
+13. No stable period has a lower term, or a plan that was issued earlier, than a stable period
+    before it.
+14. Sitting out never stalls the fleet: once all robots are running and linked to each other, they
+    all come to follow one leader's plan.
 
 ## Other rules
 - A replacement is a restart wherever these notes speak of one, except that the spare has no vote,
-  no plan, and the scenario's first timeout for every other robot.
+  no plan, and the scenario's first timeout for every other robot, and hasn't sat out any term.
 - A name's pledges are its votes for others, whether or not they won, and the terms that it won. A
   bid of its own that hadn't won when it was replaced isn't one, since nobody is left to win by it.
-- A spare may repeat its name's vote for another. It casts no other vote in a pledged term, even for
-  itself. Its heartbeats then give the latest pledged term, and the candidate stands again above it.
+- A spare may repeat its name's vote for another, unless that's below its floor. It casts no other
+  vote in a pledged term, even for itself.
+- A robot's own bid doesn't raise its floor until it wins.
+- Of the plans that are news in one packet, a robot only considers the newest. It takes that up, or
+  sits out if it's below its floor.
 - Every robot is a candidate, and is watched by every other, even one that it has never heard.
 - A heartbeat that arrives right at its deadline is on time. Only a newer heartbeat meets one.
 - An accusation was a mistake if the next new heartbeat shows no restart since the previous one. A
@@ -56,21 +59,25 @@
 - A cut-off heartbeat has one chance with each robot, in the first packet that brings it as news. If
   the robot hears no majority after that packet, it's neither accused nor excused, then or later.
 - A timeout has no upper limit, and only a replacement shortens it.
-- A restart keeps a robot's own accusations, vote, plan and timeouts, and the number of the
-  newest heartbeat that it has heard from each robot. It forgets what the others said, so it may
-  prefer the wrong robot until it hears a packet.
+- A restart keeps a robot's own accusations, vote, plan, floor and timeouts, what it says of sitting
+  out, and the number of the newest heartbeat that it has heard from each robot. It forgets what the
+  others said, so it may prefer the wrong robot until it hears a packet.
 - A leader issues one plan in a term. A plan is just its term and its leader, with no waypoints.
-- A leader whose plan is still the newest it knows doesn't stand again, even after a restart or a
-  spell out of favor, and nor does a spare that has heard of that plan. So one term can have several
-  stable periods.
+- A leader only campaigns again while the latest heartbeat that it has of some robot sits out above
+  its plan. If that robot is replaced first, the leader leaves its new bid unfinished.
+- Otherwise a leader whose plan is still the newest it knows doesn't stand again, even after a
+  restart or a spell out of favor, and nor does a spare that has taken up that plan. So one term can
+  have several stable periods.
 - Votes and plans only change hands with heartbeats, so each hop can take a heartbeat period.
 - A leader that's running but unheard counts as stable until the majority stops preferring it.
+- Nobody is overdue to a robot that has just started or restarted. So for its first timeout, it's in
+  touch with a leader that it hasn't heard, unless it's overdue to that leader.
 - The charts show the accusations that were really made, which may be more than any robot knows of.
 - The report's `excused` includes what a robot excused of itself, and before a restart.
 - Of two equally long times with no stable leader, the report gives the earlier. The start and the
   end of the run count.
-- If a run ends with a majority behind a plan that its leader's spare hasn't heard of yet, there's
-  no stable leader, and the report's last line gives that reason.
+- If a run ends with a majority behind a plan that its leader's spare hasn't heard of yet, or has
+  refused for its floor, there's no stable leader, and the report's last line says which.
 - Events at the same time happen in the order of their lines, before any robot acts. Those at or
   after the end don't happen, and the report says how many there were.
 - A packet that's already in the water still arrives if its link is cut or its sender crashes. One

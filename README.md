@@ -47,9 +47,27 @@ about 535 MB for 2,000 robots.
 - **Votes.** If it prefers itself and hears a majority, it stands in a new term. The others vote for
   it if they prefer it too. With the votes of a majority of the whole fleet, it issues a plan, and
   each robot follows the newest plan that it hears of.
+- **Never goes back.** A name's *floor* is the latest term in which it has voted for another robot,
+  won, or followed a plan. It outlasts a restart. A robot casts no vote, and takes up no plan, in a
+  term below its floor, but it keeps any plan that it already follows. It *sits out* that term, and
+  its later heartbeats give the floor that it then had. A candidate stands again above that. So does
+  a leader whose plan is below it, and its old plan stays in force meanwhile.
+
+"Newer" means a higher term, and not a later time. Late votes can still win a lower term after a
+higher one, and a minority may follow that plan, but it's never stable.
 
 Leadership is *stable* while a plan's leader, and a majority that includes it, are running, prefer
 that leader and follow that plan. These rules are in src/robot.stet and src/election.stet.
+
+A stable leader may still be deaf or unheard. It's *in touch* with itself, and with each running
+robot while neither is overdue to the other, and it's *out of touch* while those are no majority of
+the whole fleet. If there was any stable time like that, the report and the picture add it up:
+
+    Leadership was stable for 99.8% of the run.
+    The leader was out of touch for 29:50.852 of that time.
+
+A silence only counts once a robot has noticed a missed deadline, as in the report's `hears` column,
+so the figure leaves out about the first timeout of each blackout.
 
 ## Scenarios
 Each line is one of these, and `#` begins a comment. Only `robots` is required.
@@ -71,7 +89,8 @@ Each line is one of these, and `#` begins a comment. Only `robots` is required.
 | `replace ada` | Swaps in a spare under that name, whether the robot is down or running. |
 
 The last five happen at the start, or later with a prefix such as `at 2m30s`. In `link` and `cut`,
-`<->` means both directions, and `*` means every robot.
+`<->` means both directions, and `*` means every robot. A delay with three dots in a row is refused,
+so write `300ms..0.9s`, and not `300ms...9s`.
 
 A robot with a dead receiver is never accused, so it becomes everyone's favorite, but no vote can
 reach it and the fleet is left with no leader. examples/deaf.txt shows this. With
@@ -81,13 +100,13 @@ usually a short gap first, and the leader may change.
 
 ## Spares
 A spare begins with no plan and no vote, and its timeouts are the scenario's first timeout again.
-Otherwise `replace` is a restart, and is counted under `restarts`. The links, the accusations and
-the numbering of heartbeats go with the name. A spare that hears of a plan issued under its own name
-follows it, and may lead by it.
+Otherwise `replace` is a restart, and is counted under `restarts`. The links, the accusations, the
+floor and the numbering of heartbeats go with the name. A spare that hears of a plan issued under
+its own name follows it, and may lead by it, unless it's below the floor.
 
 So that no term is won twice, a name's *pledges* go with it too. These are its votes for others, and
-the terms that it won. A spare may repeat such a vote, but otherwise it sits that term out, and says
-so in its heartbeats. The candidate then stands again in a later term, which takes a few more beats.
+the terms that it won. A spare may repeat such a vote if it isn't below the floor, but otherwise it
+sits that term out. The candidate then stands again in a later term, which takes a few more beats.
 
 ## Long missions
 Accusations never fade, so a dead leader stays preferred until its count climbs past another's. If
@@ -139,16 +158,15 @@ Restarts aren't limited, so it's longer if all the others have restarted many ti
 These are proved for a fleet of any size, however packets are lost, repeated, delayed or reordered,
 and whenever robots restart or are replaced. They assume that robots follow the rules and that
 packets aren't corrupted. They also assume that a restart keeps a robot's own heartbeat, its pledges,
-its timeouts and the number of each other robot's newest heartbeat, and that a spare is handed all
-of that but the vote, the plan and the timeouts.
+its floor, its timeouts and the number of each other robot's newest heartbeat, and that a spare is
+handed all of that but the vote, the plan, the sitting out and the timeouts.
 - No numbered term is won twice, even by a spare.
 - A robot only votes for the robot that it prefers, and never for two candidates in one term. If its
   name has already voted for another robot in a term, a spare can only repeat that vote.
 - A robot only follows a plan whose leader had the votes of a majority in that term.
-- A robot never goes back to an older plan. This is only proved with "older" meaning a lower term,
-  and only until the robot is replaced. A lower term can be won after a higher one, so a robot may
-  drop a plan for one that was issued earlier. And a spare may follow a plan that its name had given
-  up, so the fleet can return to it. REVIEWS.md has a run of each.
+- A name never takes up a plan in a lower term than one that it has followed, even across a swap.
+- A robot casts no vote, and takes up no plan, in a term below its floor. If it passes over a newer
+  plan than the one that it's left with, that plan is below its floor, and it says that it sits out.
 - A spare begins with no vote, and follows no plan until it hears of one or wins a term. Its first
   deadlines are the first timeout after the swap.
 - A robot prefers the lowest count that it knows, and a tie goes to the first name.
@@ -172,7 +190,8 @@ of that but the vote, the plan and the timeouts.
 - A timeout grows by one step when a late heartbeat shows a mistake, as NOTES.md defines one.
   Nothing else changes it but a replacement, not even a restart.
 
-These are proved of each step of a simulation:
+These are proved of a simulation:
+- No stable period has a lower term, or a plan that was issued earlier, than one before it.
 - A robot is down from its crash until it's restarted or replaced, and meanwhile it doesn't hear,
   accuse, vote or beat.
 - When a running robot crashes, restarts or is replaced, it first makes the accusations that are due
@@ -185,8 +204,11 @@ These are only tested:
 - That a leader is elected at all. On random maps of links that lose nothing, one settles in
   whenever a majority can all reach each other. By default that also needs each robot that they
   hear to hear them. After random crashes, restarts, replacements and cuts, the least accused leads
-  once every robot is running and linked to every other.
-- That only a spare sits out a term, only for a pledge, and that the election then goes on.
+  once every robot is running and linked to every other, and they all follow its plan. So sitting
+  out doesn't stall the fleet.
+- That a robot only sits out for its floor or a pledge, that it gives its floor when it withholds a
+  vote, and that a candidate or a leader then stands again.
+- The time that a leader was out of touch. The replay below works it out for every millisecond.
 - That the best-heard robot ends up leading.
 - That with a margin, a crashed leader is replaced in a time that doesn't depend on how long the
   others were away, even if one of them is deaf and `accuse-self` is on.

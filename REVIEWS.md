@@ -1,5 +1,8 @@
 # Reviews
 
+Each review describes the program as it was then. Both bugs have since been fixed, and the owner has
+settled questions 1 to 8. README.md and NOTES.md say what holds today.
+
 ## 2027-01-09, after `replace` was added (4b80887)
 One bug was found. Each scenario below is run as `tmp/main FILE`, with the default seed.
 
