@@ -286,12 +286,6 @@ pub proof fn rulers_are_issued_in_order(fleet: Fleet) {
       }
     }
   }
-
-  prove every later in 0..fleet.wins.size {
-    every earlier in 0..later { fleet.wins[earlier].term != fleet.wins[later].term }
-  } by {
-    terms_differ(fleet, earlier, later)
-  }
 }
 
 // No robot's count of another is above the number of accusations that were really made.

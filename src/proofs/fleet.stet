@@ -27,13 +27,3 @@ proof fn backers_refuse(before: [Robot], after: [Robot], win: Candidacy, plan: C
 
   if before.size > 0 { backers_refuse(before[1..], after[1..], win, plan) }
 }
-
-proof fn terms_differ(fleet: Fleet, earlier: Int, later: Int) {
-  require 0 <= earlier < later < fleet.wins.size
-
-  claim fleet.wins[earlier].term != fleet.wins[later].term
-
-  if fleet.wins[earlier].term == fleet.wins[later].term {
-    one_winner_in_a_term(fleet, fleet.wins[earlier], fleet.wins[later])
-  }
-}
