@@ -165,8 +165,8 @@ handed all of that but the vote, the plan, the sitting out and the timeouts.
   name has already voted for another robot in a term, a spare can only repeat that vote.
 - A robot only follows a plan whose leader had the votes of a majority in that term.
 - A name never takes up a plan in a lower term than one that it has followed, even across a swap.
-- A robot casts no vote, and takes up no plan, in a term below its floor. If it passes over a newer
-  plan than the one that it's left with, that plan is below its floor, and it says that it sits out.
+- A robot casts no vote, and takes up no plan, in a term below its floor. When it hears news of a
+  plan newer than its own, it takes up the newest, or else that's below its floor and it sits out.
 - A spare begins with no vote, and follows no plan until it hears of one or wins a term. Its first
   deadlines are the first timeout after the swap.
 - A robot prefers the lowest count that it knows, and a tie goes to the first name.
