@@ -1,0 +1,4 @@
+robots ada bo cy
+duration 2m
+link * -> *
+at 1m replace ada
