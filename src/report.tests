@@ -1,10 +1,6 @@
 import ./parser
+import ./runs { parse_and_run, report_for }
 import ./samples { SmallMargin, busy_scenario, eventful, run_ms }
-
-fn report_for(text: Str) -> Text {
-  scenario = parser.parse(text)
-  render(scenario, simulation.run(scenario))
-}
 
 test "the report says why there's no leader at the end" {
   trio = "robots a b c\nlink * -> *\nduration 1m\n"
@@ -132,8 +128,7 @@ test "exactly half of the fleet isn't called a majority" {
 }
 
 test "the report begins with what was run, and then its charts" {
-  scenario = parser.parse("{eventful}\nseed 7")
-  outcome = simulation.run(scenario)
+  (scenario, outcome) = parse_and_run("{eventful}\nseed 7")
   charts = text_chart.render(scenario.names, outcome.history)
   expect render(scenario, outcome)
     .starts_with("4 robots for 6:00, with seed 7\n\n{charts}\nTerms won")

@@ -1,8 +1,7 @@
 import ./parser
+import ./runs { outcome_of }
 import ./samples { SmallMargin, busy_scenario, run_ms }
 import ./timeline
-
-fn simulate_text(text: Str) -> Outcome { run(parser.parse(text)) }
 
 // The leader of each stable period, in order.
 fn Outcome.leaders(self) -> List<RobotId> {
@@ -16,20 +15,18 @@ fn Outcome.final_preferences(self) -> List<RobotId?> {
 }
 
 test "on good links the first name leads, and nobody is accused" (seed: Int) {
-  outcome = simulate_text("robots c b a\nlink * -> * echo 50%\nduration 1m\nseed {seed}")
+  outcome = outcome_of("robots c b a\nlink * -> * echo 50%\nduration 1m\nseed {seed}")
   expect outcome.leaders() == [0]
   expect outcome.history.stable_periods()[0].from < 10s
   expect outcome.history.samples.size == 360 and outcome.history.samples[359] == [0, 0, 0]
 }
 
-test "a lone robot is its own majority" { expect simulate_text("robots a").leaders() == [0] }
+test "a lone robot is its own majority" { expect outcome_of("robots a").leaders() == [0] }
 
-test "robots with no links elect nobody" {
-  expect simulate_text("robots a b").fleet.wins.is_empty()
-}
+test "robots with no links elect nobody" { expect outcome_of("robots a b").fleet.wins.is_empty() }
 
 test "a ring of one-way links elects a leader" (seed: Int) {
-  outcome = simulate_text("""
+  outcome = outcome_of("""
     robots a b c d
     link a -> b
     link b -> c
@@ -43,12 +40,12 @@ test "a ring of one-way links elects a leader" (seed: Int) {
 }
 
 test "the robot that's heard most dependably ends up leading" (seed: Int) {
-  outcome = simulate_text("robots a b c\nlink * -> * loss 85%\nlink c -> *\nseed {seed}")
+  outcome = outcome_of("robots a b c\nlink * -> * loss 85%\nlink c -> *\nseed {seed}")
   expect outcome.final_leader() == 2
 }
 
 test "a crashed leader is replaced at once, and doesn't take over when it's back" (seed: Int) {
-  outcome = simulate_text("robots a b c\nlink * -> *\nat 1m crash a\nat 2m restart a\nseed {seed}")
+  outcome = outcome_of("robots a b c\nlink * -> *\nat 1m crash a\nat 2m restart a\nseed {seed}")
   expect outcome.leaders() == [0, 1]
 
   periods = outcome.history.stable_periods()
@@ -58,13 +55,13 @@ test "a crashed leader is replaced at once, and doesn't take over when it's back
 }
 
 test "a robot that keeps restarting loses the lead, though it misses no deadline" {
-  outcome = simulate_text("robots a b c\nlink * -> *\nat 1m restart a\nat 2m restart a")
+  outcome = outcome_of("robots a b c\nlink * -> *\nat 1m restart a\nat 2m restart a")
   expect outcome.leaders() == [0, 1]
   expect outcome.history.samples.last() == [2, 0, 0]
 }
 
 test "only the larger side of a split elects a leader" (seed: Int) {
-  outcome = simulate_text("""
+  outcome = outcome_of("""
     robots a b c d e
     link * -> *
     at 1m cut * -> *
@@ -82,7 +79,7 @@ test "only the larger side of a split elects a leader" (seed: Int) {
 }
 
 test "a robot that all hear, but that hears nobody, is preferred and never wins" {
-  outcome = simulate_text("robots a b c\nlink * -> *\ncut * -> c")
+  outcome = outcome_of("robots a b c\nlink * -> *\ncut * -> c")
   expect outcome.final_preferences() == [2, 2, 2]
   expect outcome.final_leader() is none
   expect outcome.fleet.wins.all(win => win.candidate != 2)
@@ -92,16 +89,16 @@ test "a robot that all hear, but that hears nobody, is preferred and never wins"
 const uneven_pair = "robots a b\nlink * -> * delay 0s..30s\ntimeout 1s\nduration 6h"
 
 test "a timeout grows, but not more than a step past the longest gap" {
-  expect 10s < simulate_text(uneven_pair).fleet.robots[0].watches[1].timeout <= 34s
+  expect 10s < outcome_of(uneven_pair).fleet.robots[0].watches[1].timeout <= 34s
 }
 
 test "accusations stop once the timeouts have grown past the longest gap" {
-  samples = simulate_text("{uneven_pair}\ntimeout-step 31s").history.samples
+  samples = outcome_of("{uneven_pair}\ntimeout-step 31s").history.samples
   expect samples[0][0] > 0 and samples[0] == samples[359]
 }
 
 test "a deaf robot that accuses itself leaves the others with a leader" (seed: Int) {
-  outcome = simulate_text("""
+  outcome = outcome_of("""
     robots a b c
     link * -> *
     at 1m cut * -> {each("a", "c")}
@@ -147,7 +144,7 @@ test "on any map of sound links, a leader settles in if one can" (
     for b in ids.filter(b => links[a][b]) { text += "link r{a} -> r{b} delay 100ms..1s echo 10%\n" }
   }
 
-  outcome = simulate_text(text)
+  outcome = outcome_of(text)
   reaches = routes_over(links)
   able = ids.filter(a => 2 * ids.count(b => reaches[a][b] and reaches[b][a]) > size)
   expect outcome.fleet.wins.all(win => able.has(win.candidate))
@@ -191,7 +188,7 @@ test "after any trouble, the least accused leads once all are back in touch" (
 
 // b restarts at 1m, and doesn't hear a until 1m20s.
 fn silence_after_restart(more_lines: Str) -> Outcome {
-  simulate_text("""
+  outcome_of("""
     robots a b
     link * -> *
     at 58s cut a -> b
@@ -218,21 +215,20 @@ test "a restarted robot made no mistake if the other restarted during the silenc
 }
 
 test "a restart at the very start doesn't excuse a later mistake" {
-  outcome = simulate_text("robots a b\nrestart a\nat 20s link a -> b\nduration 1m")
+  outcome = outcome_of("robots a b\nrestart a\nat 20s link a -> b\nduration 1m")
   expect outcome.fleet.robots[1].watches[0].timeout == 10s
 }
 
 test "a robot that's down hears nothing and accuses nobody" {
-  outcome = simulate_text("robots a b c\nlink b -> a\ncrash a\nduration 1m")
-  expect outcome.fleet.robots[0] == simulate_text("robots a b c\ncrash a").fleet.robots[0]
+  outcome = outcome_of("robots a b c\nlink b -> a\ncrash a\nduration 1m")
+  expect outcome.fleet.robots[0] == outcome_of("robots a b c\ncrash a").fleet.robots[0]
   expect outcome.fleet.robots[0].own() == heartbeat.blank(3)
   expect outcome.fleet.robots[0].tally.counts == [0, 0, 0]
 }
 
 // The robots beat at every millisecond from 0, and a's packets take 10 of them to reach b.
 fn last_heard_by_b(lines: Str) -> Size {
-  outcome =
-    simulate_text("robots a b\nheartbeat 1ms\nduration 50ms\nlink a -> b delay 10ms\n{lines}")
+  outcome = outcome_of("robots a b\nheartbeat 1ms\nduration 50ms\nlink a -> b delay 10ms\n{lines}")
   outcome.fleet.robots[1].tally.heartbeats[0].sequence
 }
 
@@ -257,22 +253,22 @@ test "events at the same time happen in the order of their lines, and none at th
 }
 
 test "packets that have arrived are let go, so a long run doesn't fill memory" {
-  expect simulate_text("robots a b c\nlink * -> *\ncut c -> *").fleet.packets.size <= 2
+  expect outcome_of("robots a b c\nlink * -> *\ncut c -> *").fleet.packets.size <= 2
 }
 
 test "a heartbeat that a robot had before it restarted doesn't bring a dead robot back" {
   dead = "robots a b c d e\nlink * -> *\nat 1m crash a\nat 1m crash d\nat 1m crash e"
-  expect simulate_text("{dead}\nat 595s restart b").fleet.robots[1].robots_heard() == 2
+  expect outcome_of("{dead}\nat 595s restart b").fleet.robots[1].robots_heard() == 2
 
   // Here c relays a's last heartbeat only after b has accused a, which was no mistake.
-  outcome = simulate_text("{dead}\nat 119s cut c -> b\nat 2m restart b\nat 3m link c -> b")
+  outcome = outcome_of("{dead}\nat 119s cut c -> b\nat 2m restart b\nat 3m link c -> b")
   expect outcome.fleet.robots[1].watches[0].timeout == 8s
 }
 
 test "deadlines that pass just before a robot crashes, restarts or is replaced are still accused" {
   // b hears nothing, and doesn't beat before the end. a misses deadlines at 10s, 20s and 30s.
   slow = "robots a b\nheartbeat 1h\ntimeout 10s\nduration 36s"
-  outcome = simulate_text("{slow}\nat 35s {each("crash", "restart", "replace")} b")
+  outcome = outcome_of("{slow}\nat 35s {each("crash", "restart", "replace")} b")
   expect outcome.fleet.robots[1].own().sequence == 0
   expect outcome.fleet.accusations_against(0) == 3
 }
@@ -296,7 +292,7 @@ test "with a margin, the time to replace a leader doesn't depend on how long the
     text += "when-cut-off accuse-self\nat {crash - 2}m cut * -> e\n"
   }
 
-  outcome = simulate_text("{text}at {crash}m crash a\nduration {crash + 3}m")
+  outcome = outcome_of("{text}at {crash}m crash a\nduration {crash + 3}m")
   expect outcome.final_leader() is some(1..=3)
 
   // The others lead a by at most the margin, 3 from being accused by four at once, and a restart.
@@ -308,7 +304,7 @@ test "with a margin, the time to replace a leader doesn't depend on how long the
 // a wins term 1 with b's vote, while c is out of touch. From 1m, c and one spare are on their own.
 // The links are cut a little earlier, so that no packet in the water tells the spare of a's plan.
 fn spare_meets_outsider(name: Str, more_lines: Str) -> Outcome {
-  simulate_text("""
+  outcome_of("""
     robots a b c
     link a <-> b
     at 59s cut * -> *
@@ -327,7 +323,7 @@ test "a spare doesn't give a term a second winner, and the fleet still gets a le
 }
 
 test "a fleet that's all replaced at once goes on from its latest term" (seed: Int) {
-  outcome = simulate_text("""
+  outcome = outcome_of("""
     robots a b c
     link * -> *
     at 1m restart a
@@ -349,7 +345,7 @@ test "a fleet that's all replaced at once goes on from its latest term" (seed: I
 test "however a troubled election is timed, no stable period has an older plan than the last" (
   seed: Int,
 ) {
-  outcome = simulate_text("""
+  outcome = outcome_of("""
     robots a b c
     link * -> *
     at 4s restart a

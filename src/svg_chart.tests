@@ -1,10 +1,13 @@
-import ./parser
+import ./runs { parse_and_run }
 import ./samples { eventful }
-import ./simulation
+
+fn picture_of(text: Str) -> Text {
+  (scenario, outcome) = parse_and_run(text)
+  render(scenario.names, outcome.history, "")
+}
 
 test "a bar's place and color match its times and its robot" {
-  scenario = parser.parse("robots a b c\nlink * -> *\nat 1m crash c\nat 6m restart c")
-  picture = render(scenario.names, simulation.run(scenario).history, "")
+  picture = picture_of("robots a b c\nlink * -> *\nat 1m crash c\nat 6m restart c")
   expect picture.contains(
     `x="90.00" y="150" width="450.00" height="20" fill="#e4e4e4"><title>1:00 to 6:00: down<`
   )
@@ -18,16 +21,10 @@ test "the count axis runs from zero to the highest count" {
 
 test "a preference that never settles doesn't make the picture grow" {
   // Two deaf robots take turns at being the least accused.
-  scenario = parser.parse("robots a b c\nlink * -> c\nduration 4h")
-  record = simulation.run(scenario).history
-  picture = render(scenario.names, record, "")
-  expect record.preferences[2].spans.size > 1000
+  (scenario, outcome) = parse_and_run("robots a b c\nlink * -> c\nduration 4h")
+  picture = render(scenario.names, outcome.history, "")
+  expect outcome.history.preferences[2].spans.size > 1000
   expect picture.count("<rect") < 30 and picture.contains(": changing<")
-}
-
-fn picture_of(text: Str) -> Text {
-  scenario = parser.parse(text)
-  render(scenario.names, simulation.run(scenario).history, "")
 }
 
 // The attributes and contents of each of the picture's elements of one kind.

@@ -1,11 +1,11 @@
-import ./parser
+import ./runs { parse_and_run }
 import ./samples { busy_scenario, run_ms }
 import ./simulation
 
 test "the charts show a crash, the accusations that follow, and the new leader" {
-  scenario =
-    parser.parse("robots ada bo cy\nlink * -> *\nduration 6m\nat 2m crash ada\nat 4m restart ada")
-  expect render(scenario.names, simulation.run(scenario).history) == """
+  (scenario, outcome) =
+    parse_and_run("robots ada bo cy\nlink * -> *\nduration 6m\nat 2m crash ada\nat 4m restart ada")
+  expect render(scenario.names, outcome.history) == """
     Stable leader (· none, ~ changed)
              ·~AAAAAAAAAAAAAAAAAAAAAA··~BBBBBBBBBBBBBBBBBBBBBBBBBBBBBBBBBBBBBBBBBBBBB
     Whom each robot prefers (· it's down, ~ changed)

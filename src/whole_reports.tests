@@ -1,15 +1,8 @@
 // Scenarios that the owner gave, each checked against the whole of its report. In test/reports,
 // NAME.txt is a scenario, and NAME.report is what it has to print.
-import ./parser
-import ./report
-import ./simulation
+import ./runs { report_for }
 
 const files = embed "../test/reports/"
-
-fn report_for(text: Str) -> Text {
-  scenario = parser.parse(text)
-  report.render(scenario, simulation.run(scenario))
-}
 
 fn given(name: Str) -> Text {
   (_, contents) = files.first_where(file => file.0 == name) else panic("there's no such file")
