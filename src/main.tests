@@ -17,6 +17,16 @@ test "a run depends only on its scenario and its seed" with scenarios {
   })
 }
 
+const ring: [u8] = embed "../test/reports/ring.txt"
+const ring_report: Str = embed "../test/reports/ring_with_seed_3.report"
+
+test "a one-way ring is read from a file, and --seed replaces its own seed" with scenarios {
+  with_tool(() => {
+    scenarios.write_file("ring.txt", ring)
+    expect run_command("ring.txt --seed 3") == CommandResult { stdout: ring_report }
+  })
+}
+
 fn refusal(message: Str) -> CommandResult {
   CommandResult { exit_code: 2, stderr: "leader: {message}\n" }
 }

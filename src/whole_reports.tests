@@ -74,3 +74,25 @@ test "a leader that's deaf, and then one that's unheard, is out of touch" {
 }
 
 test "a delay may begin with a decimal point" { check_report("decimal_delay") }
+
+test "a run may end with a favorite that hears too few robots" { check_report("deaf_favorite") }
+
+test "a run may end with a favorite that's down" { check_report("favorite_down") }
+
+test "a run may end with a favorite that itself prefers another" {
+  check_report("favorite_prefers_another")
+}
+
+test "a run may end with a spare that has refused its name's plan" {
+  check_report("refusing_spare")
+}
+
+test "a run may end with a spare that hasn't heard of its name's plan" {
+  check_report("uninformed_spare")
+}
+
+test "a leader that's in touch with exactly half of the fleet is out of touch" {
+  check_report("half_in_touch")
+}
+
+test "a seed always gives the same luck on lossy links" { check_report("lossy_links") }

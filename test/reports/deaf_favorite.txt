@@ -1,0 +1,4 @@
+robots a b c
+duration 3m
+link * -> *
+at 1m cut * -> c

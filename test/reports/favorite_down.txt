@@ -1,0 +1,4 @@
+robots a b c
+duration 1m
+link * -> *
+at 59s crash a
