@@ -46,12 +46,12 @@ test "a candidate stands again once a voter has gone on to a later term" {
   expect next_move(0, 0, true, voted([bid(1, 0), bid(3, 1), none])) == :vote(bid(4, 0))
 }
 
-test "a candidate stands again above the terms that a spare sits out, unless it has won" {
+test "a candidate stands again above the terms that a robot sits out, unless it has won" {
   mine = bid(2, 0)
-  spare = Frozen.of(Heartbeat { ..heartbeat.blank(3), sits_out: 5 })
-  expect next_move(0, 0, true, voted([mine, none, none])[..2] + [spare]) == :vote(bid(6, 0))
-  expect next_move(0, 0, true, voted([mine, mine, none])[..2] + [spare]) == :issue_plan(mine)
-  expect next_move(0, 0, true, voted([bid(6, 0), none, none])[..2] + [spare]) == :wait
+  sitter = Frozen.of(Heartbeat { ..heartbeat.blank(3), sits_out: 5 })
+  expect next_move(0, 0, true, voted([mine, none, none])[..2] + [sitter]) == :vote(bid(6, 0))
+  expect next_move(0, 0, true, voted([mine, mine, none])[..2] + [sitter]) == :issue_plan(mine)
+  expect next_move(0, 0, true, voted([bid(6, 0), none, none])[..2] + [sitter]) == :wait
 }
 
 test "a leader campaigns again once any robot, even itself, sits out above its plan's term" {

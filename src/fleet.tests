@@ -177,7 +177,7 @@ test "on a hostile network, counts and votes match the model" (
   _ = run_against_model(seed, size, blame)
 }
 
-test "so they do with a margin" (
+test "on a hostile network with a margin, counts and votes match the model" (
   seed: Int,
   size: SmallFleet,
   blame: robot.Blame,
@@ -186,7 +186,7 @@ test "so they do with a margin" (
   _ = run_against_model(seed, size, blame, margin)
 }
 
-test "so they do with spares, and no term is won twice" (
+test "on a hostile network with spares, counts and votes match the model, and no term is won twice" (
   seed: Int,
   size: SmallFleet,
   blame: robot.Blame,
@@ -194,7 +194,7 @@ test "so they do with spares, and no term is won twice" (
   _ = run_against_model(seed, size, blame, has_spares: true)
 }
 
-test "those runs have many elections in them" {
+test "the runs on a hostile network have many elections in them" {
   expect List.filled_by(10, seed => run_against_model(seed, 4, :accuse_others)).sum() >= 20
   expect List
       .filled_by(10, seed => run_against_model(seed, 3, :accuse_others, has_spares: true))

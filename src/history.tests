@@ -205,22 +205,22 @@ test "at every millisecond, the history shows what a plain replay does" (seed: I
   check_against_replay(busy_scenario(seed))
 }
 
-test "so it does with a margin" (seed: Int, margin: SmallMargin) {
+test "with a margin, the history shows what a plain replay does" (seed: Int, margin: SmallMargin) {
   check_against_replay(busy_scenario(seed, margin))
 }
 
-test "so it does with spares" (seed: Int, margin: SmallMargin) {
+test "with spares, the history shows what a plain replay does" (seed: Int, margin: SmallMargin) {
   scenario = busy_scenario(seed, if each(false, true) { margin } else { none }, has_spares: true)
   check_against_replay(scenario)
 }
 
-test "with a margin, those runs excuse accusations and have robots that are cut off" {
+test "with a margin, the busy scenarios excuse accusations and have robots that are cut off" {
   fleets = List.filled_by(40, seed => simulation.run(busy_scenario(seed, 3)).fleet)
   expect fleets.count(each => each.excused_against(0) > 0) >= 10
   expect fleets.count(each => each.robots.any(robot => robot.own().is_cut_off)) >= 5
 }
 
-test "those runs gain and lose their leaders many times" {
+test "the busy scenarios gain and lose their leaders many times" {
   runs = List.filled_by(20, seed => simulation.run(busy_scenario(seed)).history)
   expect runs.sum(record => record.stable_periods().size) >= 40
 }

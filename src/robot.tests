@@ -138,7 +138,7 @@ test "a restart keeps a timeout that has grown, and starts it afresh" {
   expect robots[1].own().accusations == [2, 1]
 }
 
-test "a restart that's already known doesn't excuse a later mistake" {
+test "a restart that's already known doesn't hide a later mistake" {
   var robots = fleet_of(2)
   robots[0].restart(1s)
   send(edit robots, 0, [1], 2s)

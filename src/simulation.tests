@@ -159,7 +159,7 @@ test "on any map of sound links, a leader settles in if one can" (
 
 // The claims would allow robots that never vote again, so this checks that no past leaves them
 // stuck.
-test "after any trouble, the least accused leads once all are back in touch" (
+test "after any trouble, the least accused leads once all are running and linked" (
   seed: Int,
   margin: SmallMargin,
 ) {
@@ -214,7 +214,7 @@ test "a restarted robot made no mistake if the other restarted during the silenc
   expect outcome.fleet.robots[1].watches[0].timeout == 8s
 }
 
-test "a restart at the very start doesn't excuse a later mistake" {
+test "a restart at the very start doesn't hide a later mistake" {
   outcome = outcome_of("robots a b\nrestart a\nat 20s link a -> b\nduration 1m")
   expect outcome.fleet.robots[1].watches[0].timeout == 10s
 }
@@ -301,7 +301,7 @@ test "with a margin, the time to replace a leader doesn't depend on how long the
   expect gap.value is none and gap.to <= crash * 1m + (margin + 5).ceil_div(3) * 8s + 10s
 }
 
-// a wins term 1 with b's vote, while c is out of touch. From 1m, c and one spare are on their own.
+// a wins term 1 with b's vote, while c has no links. From 1m, c and one spare are on their own.
 // The links are cut a little earlier, so that no packet in the water tells the spare of a's plan.
 fn spare_meets_outsider(name: Str, more_lines: Str) -> Outcome {
   outcome_of("""

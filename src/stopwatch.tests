@@ -33,8 +33,9 @@ pub fn Stopwatch.tick(edit self) {
 pub fn Stopwatch.hear(edit self, heard: Heartbeat) {
   if heard.sequence == 0 or @seen.any(each => each.sequence >= heard.sequence) { return }
 
-  is_excused = heard.started_at > @started_at and @seen.all(each => each.restarts < heard.restarts)
-  if @is_late and not is_excused { @timeout += @step }
+  has_restarted =
+    heard.started_at > @started_at and @seen.all(each => each.restarts < heard.restarts)
+  if @is_late and not has_restarted { @timeout += @step }
   @seen.push(heard)
   @waited = 0s
   @is_heard = true
