@@ -119,6 +119,19 @@ fn check_recovery(take fleet: Fleet, now: Duration) {
     and fleet.robots.all(each => each.own().plan == plan and each.preferred() == plan.candidate)
 }
 
+type Step = restart | replace | beat | deliver_any | deliver_recent
+
+// Each roll is 1% of the steps. Swaps take the place of half of the restarts and a few beats.
+table step_for(roll: Int, has_spares: Bool) -> Step {
+  0       | _     => :restart
+  1       | false => :restart
+  1..=5   | true  => :replace
+  2..=5   | false => :beat
+  6..=39  | _     => :beat
+  40..=49 | _     => :deliver_any
+  _       | _     => :deliver_recent
+}
+
 // Lets the robots act in a random order, while packets are lost, repeated and delivered late. Now
 // and then, it checks that they could recover. Returns the number of terms that were won.
 fn run_against_model(
@@ -131,27 +144,28 @@ fn run_against_model(
   var rng = random.new(seed), now = 0s
   var fleet = Fleet.new(size, Settings { timeout: 2s, timeout_step: 100ms, when_cut_off, margin })
   var model = Model { known: List.filled(size, Set<Accusation>()), followed: List.filled(size, 0) }
-  for step in 1..=2000 {
+  for count in 1..=2000 {
     now += rng.below(100) * 1ms
     id = rng.below(size)
-    roll = rng.below(100)
+    step = step_for(rng.below(100), has_spares)
     before = fleet.robots[id]
-    if has_spares and 1 <= roll < 6 {
+    if step is :replace {
       fleet.replace(id, now)
       model.known[id].clear()
       model.withdraw_bids(id, fleet.wins)
       expect fleet.robots[id].own().vote is none and fleet.robots[id].own().plan is none
-    } else if roll < 2 {
+    } else if step is :restart {
       fleet.restart(id, now)
       model.known[id].clear()
-    } else if roll < 40 or model.packets.is_empty() {
+    } else if step is :beat or model.packets.is_empty() {
       packet = fleet.beat(id, now)
       model.check_voting(before, fleet.robots[id])
       model.observe(fleet.robots[id])
       model.packets.push((packet, model.known[id]))
     } else {
-      age = rng.below(if roll < 50 { model.packets.size } else { min(model.packets.size, 4) })
-      (packet, carried) = model.packets[model.packets.size - 1 - age]
+      sent = model.packets.size
+      age = rng.below(if step is :deliver_any { sent } else { min(sent, 4) })
+      (packet, carried) = model.packets[sent - 1 - age]
       fleet.deliver(packet, id, now)
       model.check_hearing(before, fleet.robots[id], fleet.packets[packet])
       model.known[id].add_all(carried)
@@ -161,7 +175,7 @@ fn run_against_model(
     model.check(fleet, fleet.robots[id])
     model.check_no_going_back(fleet, fleet.robots[id])
     expect fleet.robots[id].floor == model.floor(id)
-    if step % 100 == 0 { check_recovery(fleet, now) }
+    if count % 100 == 0 { check_recovery(fleet, now) }
   }
 
   fleet.wins.size

@@ -53,36 +53,8 @@ fn Replay.add(edit self, at: Duration, take job: Job) {
 fn Replay.run_millisecond(edit self, now: Duration, period: Duration) {
   while not @jobs[now.ms()].is_empty() {
     match @jobs[now.ms()].remove(0) {
-      :change(:link(routes, quality)) => for route in routes { @network.set(route, quality) }
-      :change(:cut(routes)) => for route in routes { @network.set(route, none) }
-      :change(:crash(id)) => {
-        if @is_up[id] { @stop(id, now) }
-        @is_up[id] = false
-        @check_accusations(id)
-      }
-      :change(:restart(id)) => {
-        if @is_up[id] { @stop(id, now) }
-        @is_up[id] = true
-        @robots[id].restart(now)
-        for edit stopwatch in @stopwatches[id] { stopwatch.restart(now) }
-        @ledgers[id].restart()
-        @check_deadlines(id, now)
-      }
-      :change(:replace(id)) => {
-        if @is_up[id] { @stop(id, now) }
-        @is_up[id] = true
-        @robots[id] = @robots[id].spare(now)
-        for edit stopwatch in @stopwatches[id] { stopwatch.replace(@robots[id].settings, now) }
-        @ledgers[id].restart()
-        @check_deadlines(id, now)
-      }
-      :arrive(packet, id) => if @is_up[id] {
-        @robots[id].hear(packet, now)
-        before = @stopwatches[id]
-        for author, heard in packet { @stopwatches[id][author].hear(heard.value) }
-        @ledgers[id].hear(packet, before, @stopwatches[id])
-        @check_deadlines(id, now)
-      }
+      :change(change) => @apply(change, now)
+      :arrive(packet, id) => if @is_up[id] { @hear(id, packet, now) }
       :beat(id) => {
         if @is_up[id] { @beat(id, now) }
         @add(now + period, :beat(id))
@@ -97,23 +69,85 @@ fn Replay.run_millisecond(edit self, now: Duration, period: Duration) {
   }
 }
 
-fn Replay.stop(edit self, id: RobotId, now: Duration) {
-  @robots[id].accuse_the_late(now)
-  @ledgers[id].count_deadlines(@stopwatches[id])
+fn Replay.apply(edit self, change: Change, now: Duration) {
+  match change {
+    :link(routes, quality) => for route in routes { @network.set(route, quality) }
+    :cut(routes) => for route in routes { @network.set(route, none) }
+    :crash(id) => {
+      @shut_down(id, now)
+      @check_accusations(id)
+    }
+    :restart(id) | :replace(id) => {
+      @shut_down(id, now)
+      @start_up(id, is_spare: change is :replace(_), now: now)
+    }
+  }
 }
 
-// Is called whenever a robot has acted.
-fn Replay.check_deadlines(edit self, id: RobotId, now: Duration) {
+fn Replay.shut_down(edit self, id: RobotId, now: Duration) {
+  if not @is_up[id] { return }
+  @robots[id].accuse_the_late(now)
+  @ledgers[id].count_deadlines(@stopwatches[id])
+  @is_up[id] = false
+}
+
+fn Replay.start_up(edit self, id: RobotId, is_spare: Bool, now: Duration) {
+  if is_spare {
+    @robots[id] = @robots[id].spare(now)
+    for edit stopwatch in @stopwatches[id] { stopwatch.replace(@robots[id].settings, now) }
+  } else {
+    @robots[id].restart(now)
+    for edit stopwatch in @stopwatches[id] { stopwatch.restart(now) }
+  }
+
+  @is_up[id] = true
+  @ledgers[id].restart()
+  @finish_step(id, now)
+}
+
+fn Replay.hear(edit self, id: RobotId, packet: Packet, now: Duration) {
+  @robots[id].hear(packet, now)
+  before = @stopwatches[id]
+  for author, heard in packet { @stopwatches[id][author].hear(heard.value) }
+  @ledgers[id].hear(packet, before, @stopwatches[id])
+  @finish_step(id, now)
+}
+
+fn Replay.beat(edit self, id: RobotId, now: Duration) {
+  packet = @robots[id].beat(now)
+  @ledgers[id].count_deadlines(@stopwatches[id])
+  expect packet[id].is_cut_off == @ledgers[id].is_cut_off(@stopwatches[id])
+  @finish_step(id, now)
+  if packet[id].plan is some(plan) and not @wins.any(win => win.candidacy == plan) {
+    @wins.push(Win { at: now, candidacy: plan })
+  }
+
+  for arrival in @network.broadcast(id) {
+    @add(now + arrival.delay, :arrive(packet, arrival.receiver))
+  }
+}
+
+// Is called whenever a running robot has acted.
+fn Replay.finish_step(edit self, id: RobotId, now: Duration) {
+  @note_overdue(id)
+  @check_deadlines(id, now)
+  @check_accusations(id)
+}
+
+fn Replay.note_overdue(edit self, id: RobotId) {
+  for other, stopwatch in @stopwatches[id] {
+    @overdue[id][other] = other != id and stopwatch.is_late
+  }
+}
+
+fn Replay.check_deadlines(self, id: RobotId, now: Duration) {
   for other, watch in @robots[id].watches {
     if other == id { continue }
     stopwatch = @stopwatches[id][other]
     expect watch.timeout == stopwatch.timeout
     expect watch.deadline - now == stopwatch.timeout - stopwatch.waited
     expect (watch.state is :on_time) == stopwatch.is_heard
-    @overdue[id][other] = stopwatch.is_late
   }
-
-  @check_accusations(id)
 }
 
 fn Replay.check_accusations(self, id: RobotId) {
@@ -129,20 +163,6 @@ fn Replay.check_accusations(self, id: RobotId) {
   expect own.accusations.sum() == due.sum()
   if @robots[id].settings.when_cut_off is :accuse_others {
     expect own.accusations.map(count => Int(count)) == due
-  }
-}
-
-fn Replay.beat(edit self, id: RobotId, now: Duration) {
-  packet = @robots[id].beat(now)
-  @ledgers[id].count_deadlines(@stopwatches[id])
-  expect packet[id].is_cut_off == @ledgers[id].is_cut_off(@stopwatches[id])
-  @check_deadlines(id, now)
-  if packet[id].plan is some(plan) and not @wins.any(win => win.candidacy == plan) {
-    @wins.push(Win { at: now, candidacy: plan })
-  }
-
-  for arrival in @network.broadcast(id) {
-    @add(now + arrival.delay, :arrive(packet, arrival.receiver))
   }
 }
 
