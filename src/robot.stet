@@ -6,6 +6,7 @@
 // of the code that it checks, but if they were merged, one slip would change both.
 part robot/hearing, robot/accusing, robot/voting, robot/restarting
 part robot/specs/hearing, robot/specs/accusing, robot/specs/voting
+part proofs/robot
 
 import ./election
 import ./heartbeat { Candidacy, Heartbeat, Packet, RobotId, term_of }
@@ -97,113 +98,25 @@ pub fn Robot.preferred(self) -> RobotId {
 pub fn Robot.hear(edit self, packet: [Frozen<Heartbeat>], now: Duration) {
   require packet.size == @watches.size
 
-  // It ends up with the newer of each robot's two heartbeats, so hearing one twice changes nothing.
-  claim every author, heard in packet {
-    author == @id or @tally.heartbeats[author] == newer((old @tally).heartbeats[author], heard)
-  }
-
-  // A heartbeat only meets a deadline if it's newer than any before it, even across a restart.
-  claim every author, heard in packet {
-    if is_sign_of_life(old self, author, heard.value) {
-      is_renewed(old self, author, heard.value, @watches[author], now)
-    } else {
-      author == @id or is_expired((old @watches)[author], @watches[author], now)
-    }
-  }
-
+  claim holds_the_newer(old self, self, packet)
+  claim met_deadlines(old self, self, packet, now)
   claim accused_on_hearing(old self, self, packet, now)
+  claim followed_the_newest(old self, self, packet) and keeps_to_floor(old self, self)
+  claim @own().restarts == old @own().restarts and @own().started_at == old @own().started_at
+  claim @own().vote == old @own().vote
 
   // None of these heartbeats is new any more, so none can be accused a second time.
   claim every author, heard in packet { not is_sign_of_life(self, author, heard.value) }
 
-  claim @own().restarts == old @own().restarts and @own().started_at == old @own().started_at
-  claim @own().vote == old @own().vote
-  claim @own().plan == old @own().plan or any heard in packet { @own().plan == heard.plan }
-
-  // It never goes back to an older plan. It only passes over a newer one that's below its floor,
-  // and then it says so.
-  claim term_of(@own().plan) >= term_of(old @own().plan)
-  claim every author, heard in packet {
-    if is_news(old self, author, heard.value) and term_of(heard.plan) > term_of(@own().plan) {
-      term_of(heard.plan) < old @floor and @own().sits_out == old @floor
-    }
-  }
-
-  claim keeps_to_floor(old self, self)
-  claim @floor == if @own().plan == old @own().plan { old @floor } else { term_of(@own().plan) }
-
   @accuse_the_late(now)
-  spec start = self
-  var cut_off = List<RobotId>(), newest = @own().plan
-  for author, heard in packet {
-    invariant every other, held in start.tally.heartbeats {
-      other == @id
-        or @tally.heartbeats[other]
-          == if other < author { newer(held, packet[other]) } else { held }
-    }
-
-    invariant @own() == start.own()
-    invariant term_of(newest) >= term_of(@own().plan)
-    invariant newest == @own().plan or any each in packet { newest == each.plan }
-    invariant every other in 0..author {
-      if is_news(old self, other, packet[other].value) {
-        term_of(packet[other].plan) <= term_of(newest)
-      }
-    }
-
-    invariant every other, watch in start.watches {
-      if other < author and is_sign_of_life(old self, other, packet[other].value) {
-        is_renewed(old self, other, packet[other].value, @watches[other], now)
-      } else {
-        @watches[other] == watch
-      }
-    }
-
-    invariant @excused == start.excused
-    invariant every each in cut_off { each < author and cut_off.count(other => other == each) == 1 }
-    invariant every other in 0..author {
-      cut_off.has(other)
-        == (packet[other].is_cut_off and is_sign_of_life(old self, other, packet[other].value))
-    }
-
-    if author == @id or heard.sequence <= @tally.heartbeats[author].sequence { continue }
-
-    // After a restart it needs the counts in heartbeats that it had before, but they're not new.
-    if heard.sequence > @watches[author].sequence {
-      // A restart only matters to a late heartbeat, and asking of each one slows a large run by 5%.
-      has_restarted =
-        @watches[author].state is :overdue and @is_news_of_restart(author, heard.value)
-      @watches[author].renew(heard.sequence, now, has_restarted, @settings.timeout_step)
-      if heard.is_cut_off { cut_off.push(author) }
-
-      // This step keeps the search for the third invariant short.
-      prove is_renewed(old self, author, heard.value, @watches[author], now)
-    }
-
-    @tally.put(author, heard)
-    if term_of(heard.plan) > term_of(newest) { newest = heard.plan }
+  news = @take_in(packet, now)
+  if news.newest_plan is some(plan) and plan.term > term_of(@own().plan) {
+    @follow_or_sit_out(plan)
   }
-
-  if newest is some(plan) and plan.term > term_of(@own().plan) { @follow_or_sit_out(plan) }
 
   spec informed = self
-  @accuse_the_cut_off(cut_off)
-
-  // These steps show that the counts which the claim works back to are the ones it had just above.
-  prove every each in 0..packet.size {
-    made_beyond_deadlines(old self, self, each, now)
-      == made_by(self, each) - made_by(informed, each)
-  }
-
-  prove every each in 0..packet.size {
-    count_after_packet(old self, self, each, now) == known_count(informed, each)
-  }
-
-  prove every each in 0..packet.size {
-    fits_after_packet(old self, self, each, now)
-      == (known_count(informed, each)
-        < (informed.tally.counts.min() else 0) + (@settings.margin else 0))
-  }
+  @accuse_the_cut_off(news.cut_off)
+  proof counts_work_back(old self, informed, self, now)
 }
 
 // Is called once in each heartbeat period, and returns the packet to broadcast.

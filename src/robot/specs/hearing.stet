@@ -21,6 +21,14 @@ pub spec fn newer(held: Frozen<Heartbeat>, heard: Frozen<Heartbeat>) -> Frozen<H
   if heard.sequence > held.sequence { heard } else { held }
 }
 
+// It has the newer of each robot's two heartbeats, so hearing one twice changes nothing.
+pub spec fn holds_the_newer(before: Robot, after: Robot, packet: [Frozen<Heartbeat>]) -> Bool {
+  every author, heard in packet {
+    author == before.id
+      or after.tally.heartbeats[author] == newer(before.tally.heartbeats[author], heard)
+  }
+}
+
 pub spec fn knows_the_same_of_others(before: Robot, after: Robot) -> Bool {
   every author, held in before.tally.heartbeats {
     author == before.id or after.tally.heartbeats.get(author) == held
@@ -62,6 +70,29 @@ pub spec fn moved_past_deadlines(before: Robot, after: Robot, now: Duration) -> 
   }
 }
 
+// Each sign of life has met a deadline, and nothing else has.
+pub spec fn met_deadlines(
+  before: Robot,
+  after: Robot,
+  packet: [Frozen<Heartbeat>],
+  now: Duration,
+) -> Bool {
+  every author, heard in packet {
+    if is_sign_of_life(before, author, heard.value) {
+      is_renewed(before, author, heard.value, after.watches[author], now)
+    } else {
+      author == before.id or is_expired(before.watches[author], after.watches[author], now)
+    }
+  }
+}
+
+// Every robot whose deadline has passed is already overdue to it.
+spec fn has_noticed_the_late(robot: Robot, now: Duration) -> Bool {
+  every other, watch in robot.watches {
+    other == robot.id or watch.state is :overdue or now <= watch.deadline
+  }
+}
+
 // How many of this robot's deadlines the other has missed, and hasn't yet been accused for.
 pub spec fn missed_by(robot: Robot, other: Int, now: Duration) -> Int {
   watch = robot.watches.get(other) else return 0
@@ -82,4 +113,40 @@ pub spec fn missed_by_first(robot: Robot, count: Int, now: Duration) -> Int {
 // It hears a majority of the fleet, counting itself. This is the spec of `Robot.hears_majority`.
 pub spec fn hears_enough(robot: Robot) -> Bool {
   2 * (1 + robot.watches.count(watch => watch.state is :on_time)) > robot.watches.size
+}
+
+// It has taken in the first `done` heartbeats of a packet, and done nothing else.
+spec fn has_taken_in(
+  before: Robot,
+  after: Robot,
+  packet: [Frozen<Heartbeat>],
+  done: Int,
+  now: Duration,
+) -> Bool {
+  after.own() == before.own()
+    and (every author, held in before.tally.heartbeats {
+      author == before.id
+        or after.tally.heartbeats[author]
+          == if author < done { newer(held, packet[author]) } else { held }
+    })
+    and every author, watch in before.watches {
+      if author < done and is_sign_of_life(before, author, packet[author].value) {
+        is_renewed(before, author, packet[author].value, after.watches[author], now)
+      } else {
+        after.watches[author] == watch
+      }
+    }
+}
+
+// This is just what the first `done` heartbeats of a packet leave the robot to act on.
+spec fn is_news_from(robot: Robot, packet: [Frozen<Heartbeat>], done: Int, news: News) -> Bool {
+  (news.newest_plan is none or any heard in packet { news.newest_plan == heard.plan })
+    and (every each in news.cut_off {
+      each < done and news.cut_off.count(other => other == each) == 1
+    })
+    and every author in 0..done {
+      heard = packet[author].value
+      news.cut_off.has(author) == (heard.is_cut_off and is_sign_of_life(robot, author, heard))
+        and if is_news(robot, author, heard) { term_of(heard.plan) <= term_of(news.newest_plan) }
+    }
 }

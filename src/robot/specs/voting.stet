@@ -21,6 +21,21 @@ pub spec fn keeps_to_floor(before: Robot, after: Robot) -> Bool {
     })
 }
 
+// It never goes back to an older plan, and its floor rises to any that it takes up. It only passes
+// over a newer one that's below its floor, and then it says so.
+pub spec fn followed_the_newest(before: Robot, after: Robot, packet: [Frozen<Heartbeat>]) -> Bool {
+  plan = after.own().plan
+  is_same = plan == before.own().plan
+  (is_same or any heard in packet { plan == heard.plan })
+    and term_of(plan) >= term_of(before.own().plan)
+    and after.floor == (if is_same { before.floor } else { term_of(plan) })
+    and every author, heard in packet {
+      if is_news(before, author, heard.value) and term_of(heard.plan) > term_of(plan) {
+        term_of(heard.plan) < before.floor and after.own().sits_out == before.floor
+      }
+    }
+}
+
 // A vote for another is pledged. A bid that the robot could still win is in an unpledged term, and
 // isn't below its floor.
 pub spec fn is_vote_in_order(robot: Robot) -> Bool {
