@@ -46,7 +46,7 @@ fn campaign(id: RobotId, hears_majority: Bool, known: [Frozen<Heartbeat>]) -> Mo
 
   // A leader is done, unless some robot's floor may be keeping it from the plan.
   if own.plan is some(plan) and plan.candidate == id {
-    if not known.any(each => each.sits_out > plan.term) { return :wait }
+    if not known.any(each => each.announced_floor > plan.term) { return :wait }
   }
 
   if own.vote is some(bid) and bid.candidate == id and bid.term > term_of(own.plan) {
@@ -62,17 +62,22 @@ fn campaign(id: RobotId, hears_majority: Bool, known: [Frozen<Heartbeat>]) -> Mo
 
 // Whether this heartbeat's author can no longer be expected to vote for the bid.
 fn is_committed_elsewhere(voter: Heartbeat, bid: Candidacy) -> Bool {
-  voter.vote != bid and voter.last_used_term() >= bid.term
+  voter.vote != bid and term_to_exceed(voter) >= bid.term
 }
+
+// A bid has to be in a later term than this, to be sure of a chance at this voter. It won't vote
+// again in the term of its latest vote. If it has sat out, it won't vote below the floor that it
+// announced, and its name may be pledged in the floor's own term.
+fn term_to_exceed(voter: Heartbeat) -> Size { max(term_of(voter.vote), voter.announced_floor) }
 
 fn latest_term(known: [Frozen<Heartbeat>]) -> Size {
   claim every each in known {
-    term_of(each.vote) <= result and each.sits_out <= result and term_of(each.plan) <= result
+    term_of(each.vote) <= result and each.announced_floor <= result and term_of(each.plan) <= result
   }
 
   var latest: Size = 0
   for each in known {
-    latest = max(latest, max(each.last_used_term(), term_of(each.plan)))
+    latest = max(latest, max(term_to_exceed(each.value), term_of(each.plan)))
   }
 
   latest

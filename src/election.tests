@@ -48,7 +48,7 @@ test "a candidate stands again once a voter has gone on to a later term" {
 
 test "a candidate stands again above the terms that a robot sits out, unless it has won" {
   mine = bid(2, 0)
-  sitter = Frozen.of(Heartbeat { ..heartbeat.blank(3), sits_out: 5 })
+  sitter = Frozen.of(Heartbeat { ..heartbeat.blank(3), announced_floor: 5 })
   expect next_move(0, 0, true, voted([mine, none, none])[..2] + [sitter]) == :vote(bid(6, 0))
   expect next_move(0, 0, true, voted([mine, mine, none])[..2] + [sitter]) == :issue_plan(mine)
   expect next_move(0, 0, true, voted([bid(6, 0), none, none])[..2] + [sitter]) == :wait
@@ -57,7 +57,7 @@ test "a candidate stands again above the terms that a robot sits out, unless it 
 test "a leader campaigns again once any robot, even itself, sits out above its plan's term" {
   mine = bid(2, 0)
   sitter = each(0, 2)
-  for (votes, sits_out, hears_majority, move) in [
+  for (votes, announced_floor, hears_majority, move) in [
     ([mine, mine], 2, true, Move.wait),
     ([mine, mine], 3, true, Move.vote(bid(4, 0))),
     ([mine, mine], 3, false, Move.wait),
@@ -65,7 +65,7 @@ test "a leader campaigns again once any robot, even itself, sits out above its p
     ([bid(4, 0), bid(4, 0)], 3, true, Move.issue_plan(bid(4, 0))),
   ] {
     var known = voted([votes[0], votes[1], none], plan: mine)
-    known[sitter] = Frozen.of(Heartbeat { ..known[sitter].value, sits_out })
+    known[sitter] = Frozen.of(Heartbeat { ..known[sitter].value, announced_floor })
     expect next_move(0, 0, hears_majority, known) == move
   }
 }

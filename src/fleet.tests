@@ -81,10 +81,11 @@ fn Model.check_hearing(self, before: Robot, after: Robot, packet: Packet) {
 
   floor = @floor(before.id)
   if offered.max_by(plan => plan.term) is some(plan) and plan.term > term_of(expected.plan) {
-    if plan.term < floor { expected.sits_out = floor } else { expected.plan = plan }
+    if plan.term < floor { expected.announced_floor = floor } else { expected.plan = plan }
   }
 
-  expect after.own().plan == expected.plan and after.own().sits_out == expected.sits_out
+  expect after.own().plan == expected.plan
+    and after.own().announced_floor == expected.announced_floor
 }
 
 // The robot casts the vote that it wants to, or sits out if its floor or a pledge forbids that.
@@ -97,13 +98,14 @@ fn Model.check_voting(self, before: Robot, after: Robot) {
     breaks_pledge =
       @votes.get((id, vote.term)) is some(backed) and (backed != vote.candidate or backed == id)
     if vote.term < floor or breaks_pledge {
-      expected.sits_out = floor
+      expected.announced_floor = floor
     } else {
       expected.vote = vote
     }
   }
 
-  expect after.own().vote == expected.vote and after.own().sits_out == expected.sits_out
+  expect after.own().vote == expected.vote
+    and after.own().announced_floor == expected.announced_floor
 }
 
 // From here every packet reaches every robot, and they must all come to follow one leader's plan.

@@ -21,11 +21,9 @@ pub data Heartbeat {
   // The plan that its author follows, which is the newest it has heard of and could take up.
   plan: Candidacy? = none,
   is_cut_off: Bool = false,  // Its author asks to be accused, since it hears too few of the fleet.
-  sits_out: Size = 0,  // The floor that its author had when it last sat out a term, if it has.
+  // The floor that its author had when it last sat out a term, or 0 if it never has.
+  announced_floor: Size = 0,
 }
-
-// A bid has to be in a later term than this, to be sure of a chance at its author's vote.
-pub fn Heartbeat.last_used_term(self) -> Size { max(term_of(@vote), @sits_out) }
 
 // One broadcast: the sender's own heartbeat, and the latest that it has of every other robot, by
 // id. Sending them all each time is how they're relayed to robots with no direct link.

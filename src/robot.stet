@@ -172,7 +172,7 @@ pub fn Robot.beat(edit self, now: Duration) -> Packet {
   match election.next_move(@id, @preferred(), @hears_majority(), @tally.heartbeats) {
     :wait => {}
     :vote(candidacy) if candidacy.term < @floor or @breaks_pledge(candidacy) => {
-      own.sits_out = @floor
+      own.announced_floor = @floor
     }
     :vote(candidacy) => {
       own.vote = candidacy

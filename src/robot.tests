@@ -340,7 +340,7 @@ test "a spare sits out a term that its name voted in for another, and votes in t
     expect robots[1].own().vote != Candidacy { term: 1, candidate: 2 }
   }
 
-  expect robots[1].own().sits_out == 1
+  expect robots[1].own().announced_floor == 1
   expect robots[1].own().plan == Candidacy { term: 2, candidate: 2 }
 }
 
@@ -361,7 +361,7 @@ test "a spare may repeat its name's vote" {
   robots[1] = robots[1].spare(1s)
   talk(edit robots, 0, 1, rounds: 1)
   expect robots[1].own().vote == Candidacy { term: 1, candidate: 0 }
-  expect robots[1].own().sits_out == 0
+  expect robots[1].own().announced_floor == 0
 }
 
 test "a bid that hadn't won doesn't bind the spare" {
@@ -386,7 +386,9 @@ test "a robot sits out a plan below its floor, and goes on saying so after a res
   robots[2] = robots[2].spare(3s)
   send(edit robots, 0, [2], 3s)
   robots[2].restart(3s)
-  expect robots[2].floor == 2 and robots[2].own().plan is none and robots[2].own().sits_out == 2
+  expect robots[2].floor == 2
+    and robots[2].own().plan is none
+    and robots[2].own().announced_floor == 2
 }
 
 test "a spare doesn't take up its own name's plan below its floor" {
@@ -399,5 +401,5 @@ test "a spare doesn't take up its own name's plan below its floor" {
 
   robots[0] = robots[0].spare(3s)
   send(edit robots, 2, [0], 3s)
-  expect robots[0].own().plan is none and robots[0].own().sits_out == 2
+  expect robots[0].own().plan is none and robots[0].own().announced_floor == 2
 }

@@ -34,7 +34,9 @@ pub fn Robot.restart(edit self, now: Duration) {
 // it wasn't there for the earlier elections, or for the mistakes that lengthened the timeouts.
 pub fn Robot.spare(self, now: Duration) -> Robot {
   claim result.id == @id and result.settings == @settings and result.watches.size == @watches.size
-  claim result.own().vote is none and result.own().plan is none and result.own().sits_out == 0
+  claim result.own().vote is none
+    and result.own().plan is none
+    and result.own().announced_floor == 0
   claim every other, watch in @watches {
     is_fresh(result.watches[other], @settings.timeout, now)
       and result.watches[other].sequence == watch.sequence
@@ -54,7 +56,7 @@ pub fn Robot.spare(self, now: Duration) -> Robot {
 
   var spare = copy self
   spare.restart(now)
-  spare.publish(Heartbeat { ..spare.own(), vote: none, plan: none, sits_out: 0 })
+  spare.publish(Heartbeat { ..spare.own(), vote: none, plan: none, announced_floor: 0 })
   spare.watches = @watches.map(watch => watch.for_spare(@settings.timeout, now))
   spare
 }

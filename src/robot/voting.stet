@@ -3,7 +3,7 @@ part of robot
 
 fn Robot.follow_or_sit_out(edit self, plan: Candidacy) {
   if plan.term < @floor {
-    @publish(Heartbeat { ..@own(), sits_out: @floor })
+    @publish(Heartbeat { ..@own(), announced_floor: @floor })
   } else {
     @publish(Heartbeat { ..@own(), plan })
     @floor = plan.term

@@ -31,7 +31,7 @@ pub spec fn followed_the_newest(before: Robot, after: Robot, packet: [Frozen<Hea
     and after.floor == (if is_same { before.floor } else { term_of(plan) })
     and every author, heard in packet {
       if is_news(before, author, heard.value) and term_of(heard.plan) > term_of(plan) {
-        term_of(heard.plan) < before.floor and after.own().sits_out == before.floor
+        term_of(heard.plan) < before.floor and after.own().announced_floor == before.floor
       }
     }
 }
