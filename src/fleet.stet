@@ -25,7 +25,6 @@ pub type Fleet {
   claim every id, votes in @votes_cast {
     if @robots[id].own().vote is some(vote) { votes.has(vote) }
   }
-  claim every each in @robots { robot.is_vote_in_order(each) }
   // Each plan had the votes of a majority, and no spare has gone back on one of them.
   claim every win in @wins { has_majority(@robots, win) }
   // No plan is issued twice, even by a spare that hasn't heard of it.
@@ -41,10 +40,8 @@ pub type Fleet {
     @robots.size == old @robots.size
       and every id, term in old @highest_followed { @highest_followed[id] >= term }
   }
-  // A name's floor is at or above each term that it has followed or is pledged in.
-  claim every id, robot in @robots {
-    robot.floor >= @highest_followed[id] and every term, _ in robot.pledges { robot.floor >= term }
-  }
+  // A name's floor is at or above each term that it has followed.
+  claim every id, robot in @robots { robot.commitments.floor >= @highest_followed[id] }
   // A plan that's issued after one of a higher term can never be followed by a majority.
   claim every later, win in @wins {
     every earlier in 0..later { @wins[earlier].term <= win.term or is_shut_out(@robots, win) }
@@ -80,7 +77,7 @@ spec fn is_shut_out(robots: [Robot], plan: Candidacy) -> Bool {
 }
 
 spec fn refuses(robot: Robot, plan: Candidacy) -> Bool {
-  robot.floor > plan.term and robot.own().plan != plan
+  robot.commitments.floor > plan.term and robot.own().plan != plan
 }
 
 // What stays true for good once a majority has followed a plan: no higher term was won before it,

@@ -93,7 +93,11 @@ fn Model.check_voting(self, before: Robot, after: Robot) {
   id = before.id
   var expected = copy before.own()
   known = before.tally.heartbeats
-  if election.next_move(id, after.preferred(), after.hears_majority(), known) is :vote(vote) {
+
+  // This asks for the move of a name that nothing binds, so that the model decides what's barred.
+  unbound = election.Commitments.new()
+  wanted = election.next_move(id, after.preferred(), after.hears_majority(), known, unbound)
+  if wanted is :vote(vote) {
     floor = @floor(id)
     breaks_pledge =
       @votes.get((id, vote.term)) is some(backed) and (backed != vote.candidate or backed == id)
@@ -176,7 +180,7 @@ fn run_against_model(
     model.observe(fleet.robots[id])
     model.check(fleet, fleet.robots[id])
     model.check_no_going_back(fleet, fleet.robots[id])
-    expect fleet.robots[id].floor == model.floor(id)
+    expect fleet.robots[id].commitments.floor == model.floor(id)
     if count % 100 == 0 { check_recovery(fleet, now) }
   }
 

@@ -173,7 +173,7 @@ fn true_endings(outcome: Outcome) -> List<Text> {
     for plan in plans.filter(plan => plan.term > heartbeat.term_of(robot.own().plan)) {
       if robot.tally.heartbeats.all(heard => heard.plan != plan) {
         endings.push("{start}, a spare that hasn't yet heard of the latest plan under its name.")
-      } else if plan.term < robot.floor {
+      } else if plan.term < robot.commitments.floor {
         endings.push("{start}, a spare that has refused an old plan under its name.")
       }
     }

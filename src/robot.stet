@@ -8,7 +8,7 @@ part robot/hearing, robot/accusing, robot/voting, robot/restarting
 part robot/specs/hearing, robot/specs/accusing, robot/specs/voting
 part proofs/robot
 
-import ./election
+import ./election { Commitments, Move }
 import ./heartbeat { Candidacy, Heartbeat, Packet, RobotId, term_of }
 import ./tally { Tally }
 import ./watch { Interval, Watch, deadlines_missed, is_expired }
@@ -39,12 +39,7 @@ pub type Robot {
   pub readonly watches: List<Watch>,  // By id. Its own is never used.
   // The accusations that it has excused, by id. These are for the report, so no restart loses them.
   pub readonly excused: List<Size>,
-  // Whom its name has backed in each term, by a vote for another or by a win of its own. A spare is
-  // bound by these, or it could make up a second majority in a term.
-  pub readonly pledges: Map<Size, RobotId> = Map(),
-  // The latest term in which its name has voted for another, won, or followed a plan. It casts no
-  // vote and takes up no plan below this, so the fleet can't go back to an older one.
-  pub readonly floor: Size = 0,
+  pub readonly commitments: Commitments,
 }
   claim @id < @watches.size and @tally.heartbeats.size == @watches.size
   claim @excused.size == @watches.size
@@ -52,6 +47,7 @@ pub type Robot {
   claim every other, watch in @watches {
     other == @id or watch.sequence >= @tally.heartbeats[other].sequence
   }
+  claim vote_fits(@id, @tally.heartbeats[@id].value, @commitments)
   claim every method { @id == old @id and @settings == old @settings }
   // No timeout ever shrinks, and no heartbeat that it has heard can ever look new again.
   claim every method {
@@ -70,7 +66,7 @@ pub fn Robot.new(id: RobotId, fleet_size: Size, settings: Settings) -> Robot {
 
   claim every each in result.tally.heartbeats { each.value == heartbeat.blank(fleet_size) }
   claim every count in result.excused { count == 0 }
-  claim result.pledges.is_empty() and result.floor == 0
+  claim result.commitments.pledges.is_empty() and result.commitments.floor == 0
 
   Robot {
     id,
@@ -78,6 +74,7 @@ pub fn Robot.new(id: RobotId, fleet_size: Size, settings: Settings) -> Robot {
     tally: Tally.new(fleet_size),
     watches: List.filled(fleet_size, Watch.new(settings.timeout, 0s)),
     excused: List.filled(fleet_size, 0),
+    commitments: Commitments.new(),
   }
 }
 
@@ -103,17 +100,14 @@ pub fn Robot.hear(edit self, packet: [Frozen<Heartbeat>], now: Duration) {
   claim accused_on_hearing(old self, self, packet, now)
   claim followed_the_newest(old self, self, packet) and keeps_to_floor(old self, self)
   claim @own().restarts == old @own().restarts and @own().started_at == old @own().started_at
-  claim @own().vote == old @own().vote
+  claim @own().vote == old @own().vote and identical(@commitments.pledges, old @commitments.pledges)
 
   // None of these heartbeats is new any more, so none can be accused a second time.
   claim every author, heard in packet { not is_sign_of_life(self, author, heard.value) }
 
   @accuse_the_late(now)
   news = @take_in(packet, now)
-  if news.newest_plan is some(plan) and plan.term > term_of(@own().plan) {
-    @follow_or_sit_out(plan)
-  }
-
+  @make_move(election.move_on_hearing(news.newest_plan, @own().plan, @commitments))
   spec informed = self
   @accuse_the_cut_off(news.cut_off)
   proof counts_work_back(old self, informed, self, now)
@@ -140,52 +134,42 @@ pub fn Robot.beat(edit self, now: Duration) -> Packet {
       and 2 * (old @tally).heartbeats.count(each => each.vote == plan) > @watches.size)
 
   // Its floor rises to the term of a vote for another, or of a win, and it does neither below it.
-  claim if is_vote_in_order(old self) { keeps_to_floor(old self, self) }
-  claim @floor
+  claim keeps_to_floor(old self, self)
+  claim @commitments.floor
     == if @own().plan != old @own().plan {
       term_of(@own().plan)
     } else if @own().vote != old @own().vote and @own().vote?.candidate != @id {
       term_of(@own().vote)
     } else {
-      old @floor
+      old @commitments.floor
     }
 
   // It breaks no pledge, makes none without a vote, and doesn't win a term that's pledged already.
-  claim if is_vote_in_order(old self) { is_vote_in_order(self) and keeps_pledges(old self, self) }
+  claim keeps_pledges(old self, self)
   claim if @own().vote is some(vote) and @own().vote != old @own().vote {
-    not (old @pledges).has(vote.term) or backs(old self, vote)
+    not (old @commitments.pledges).has(vote.term) or backs(old self, vote)
   }
 
-  claim every term, candidate in @pledges {
-    (old @pledges).get(term) == candidate or @own().vote == Candidacy { term, candidate }
+  claim every term, candidate in @commitments.pledges {
+    (old @commitments.pledges).get(term) == candidate
+      or @own().vote == Candidacy { term, candidate }
   }
 
   claim if @own().plan is some(plan) and @own().plan != old @own().plan {
-    backs(self, plan) and if is_vote_in_order(old self) { not (old @pledges).has(plan.term) }
+    backs(self, plan) and not (old @commitments.pledges).has(plan.term)
   }
 
   @accuse_the_late(now)
-
-  var own = copy @own()
-  own.sequence += 1
-  own.is_cut_off = @settings.reports_cut_off() and @is_half_overdue()
-  match election.next_move(@id, @preferred(), @hears_majority(), @tally.heartbeats) {
-    :wait => {}
-    :vote(candidacy) if candidacy.term < @floor or @breaks_pledge(candidacy) => {
-      own.announced_floor = @floor
-    }
-    :vote(candidacy) => {
-      own.vote = candidacy
-      if candidacy.candidate != @id { @pledge(candidacy) }
-    }
-    :issue_plan(candidacy) => {
-      own.plan = candidacy
-      @pledge(candidacy)
-    }
-  }
-
-  @publish(own)
+  @make_move(
+    election.next_move(@id, @preferred(), @hears_majority(), @tally.heartbeats, @commitments)
+  )
+  is_cut_off = @settings.reports_cut_off() and @is_half_overdue()
+  @publish(Heartbeat { ..@own(), sequence: @own().sequence + 1, is_cut_off })
   @tally.heartbeats
 }
 
-fn Robot.publish(edit self, take own: Heartbeat) { @tally.put(@id, Frozen.of(own)) }
+fn Robot.publish(edit self, take own: Heartbeat) {
+  proved require vote_fits(@id, own, @commitments)
+
+  @tally.put(@id, Frozen.of(own))
+}

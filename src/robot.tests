@@ -386,7 +386,7 @@ test "a robot sits out a plan below its floor, and goes on saying so after a res
   robots[2] = robots[2].spare(3s)
   send(edit robots, 0, [2], 3s)
   robots[2].restart(3s)
-  expect robots[2].floor == 2
+  expect robots[2].commitments.floor == 2
     and robots[2].own().plan is none
     and robots[2].own().announced_floor == 2
 }
@@ -397,7 +397,8 @@ test "a spare doesn't take up its own name's plan below its floor" {
   send(edit robots, 0, [1], 3s)
   send(edit robots, 1, [0], 3s)
   send(edit robots, 0, [], 3s)
-  expect robots[0].floor == 2 and robots[0].own().plan == Candidacy { term: 1, candidate: 0 }
+  expect robots[0].commitments.floor == 2
+    and robots[0].own().plan == Candidacy { term: 1, candidate: 0 }
 
   robots[0] = robots[0].spare(3s)
   send(edit robots, 2, [0], 3s)

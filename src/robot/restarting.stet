@@ -12,7 +12,7 @@ pub fn Robot.restart(edit self, now: Duration) {
     author == @id or each.value == heartbeat.blank(@watches.size)
   }
 
-  claim @excused == old @excused and @floor == old @floor
+  claim @excused == old @excused and @commitments.floor == old @commitments.floor
   claim @own().sequence == old @own().sequence
   claim @own().restarts == old @own().restarts + 1 and @own().started_at == now
 
@@ -49,8 +49,7 @@ pub fn Robot.spare(self, now: Duration) -> Robot {
   // The rest goes with the name.
   claim result.own().accusations
     == @own().accusations.with_item_at(@id, @own().accusations[@id] + 1)
-  claim result.excused == @excused and identical(result.pledges, @pledges)
-  claim result.floor == @floor
+  claim result.excused == @excused and identical(result.commitments, @commitments)
   claim result.own().sequence == @own().sequence
   claim result.own().restarts == @own().restarts + 1 and result.own().started_at == now
 

@@ -1,22 +1,28 @@
-// How a robot's votes and plans meet its name's floor and pledges.
+// How a robot makes the moves that election.stet chooses.
 part of robot
 
-fn Robot.follow_or_sit_out(edit self, plan: Candidacy) {
-  if plan.term < @floor {
-    @publish(Heartbeat { ..@own(), announced_floor: @floor })
-  } else {
-    @publish(Heartbeat { ..@own(), plan })
-    @floor = plan.term
+fn Robot.make_move(edit self, move: Move) {
+  proved require is_allowed(self, move)
+
+  if move is :wait { return }
+
+  var own = copy @own()
+  match move {
+    :wait => {}
+    :sit_out => own.announced_floor = @commitments.floor
+    :vote(bid) => {
+      own.vote = bid
+      if bid.candidate != @id { @commitments.pledge(bid) }
+    }
+    :issue_plan(plan) => {
+      own.plan = plan
+      @commitments.pledge(plan)
+    }
+    :follow(plan) => {
+      own.plan = plan
+      @commitments.raise_floor(plan.term)
+    }
   }
-}
 
-fn Robot.pledge(edit self, bid: Candidacy) {
-  @pledges[bid.term] = bid.candidate
-  @floor = bid.term
-}
-
-// Whether its name has backed another candidate in this term, or has already won it. Only a spare
-// meets this, since any other robot's latest vote keeps it out of those terms.
-fn Robot.breaks_pledge(self, vote: Candidacy) -> Bool {
-  @pledges.get(vote.term) is some(backed) and (backed != vote.candidate or backed == @id)
+  @tally.put(@id, Frozen.of(own))
 }
