@@ -113,7 +113,8 @@ pub fn Robot.hear(edit self, packet: [Frozen<Heartbeat>], now: Duration) {
   proof counts_work_back(old self, informed, self, now)
 }
 
-// Is called once in each heartbeat period, and returns the packet to broadcast.
+// Is called once in each heartbeat period. It makes its move in the election, and returns the
+// packet to broadcast.
 pub fn Robot.beat(edit self, now: Duration) -> Packet {
   claim result == @tally.heartbeats
   claim @own().sequence == old @own().sequence + 1  // So the others take it as news.
@@ -124,47 +125,18 @@ pub fn Robot.beat(edit self, now: Duration) -> Packet {
   claim @own().is_cut_off
     == (has_margin_and_accuses_self(self)
       and 2 * @watches.count(watch => watch.state is :overdue) >= @watches.size)
-  claim @own().vote == old @own().vote
-    or (term_of(@own().vote) > term_of(old @own().vote) and @own().vote?.candidate == @preferred())
-  claim @own().plan == old @own().plan
-    or (@own().plan is some(plan)
-      and plan.candidate == @id
-      and @preferred() == @id
-      and plan.term > term_of(old @own().plan)
-      and 2 * (old @tally).heartbeats.count(each => each.vote == plan) > @watches.size)
-
-  // Its floor rises to the term of a vote for another, or of a win, and it does neither below it.
-  claim keeps_to_floor(old self, self)
-  claim @commitments.floor
-    == if @own().plan != old @own().plan {
-      term_of(@own().plan)
-    } else if @own().vote != old @own().vote and @own().vote?.candidate != @id {
-      term_of(@own().vote)
-    } else {
-      old @commitments.floor
-    }
-
-  // It breaks no pledge, makes none without a vote, and doesn't win a term that's pledged already.
-  claim keeps_pledges(old self, self)
-  claim if @own().vote is some(vote) and @own().vote != old @own().vote {
-    not (old @commitments.pledges).has(vote.term) or backs(old self, vote)
-  }
-
-  claim every term, candidate in @commitments.pledges {
-    (old @commitments.pledges).get(term) == candidate
-      or @own().vote == Candidacy { term, candidate }
-  }
-
-  claim if @own().plan is some(plan) and @own().plan != old @own().plan {
-    backs(self, plan) and not (old @commitments.pledges).has(plan.term)
-  }
+  claim voted_for_its_favorite(old self, self) and won_by_a_majority(old self, self)
+  claim keeps_to_floor(old self, self) and raised_floor_by_backing(old self, self)
+  claim keeps_pledges(old self, self) and pledged_by_voting(old self, self)
 
   @accuse_the_late(now)
-  @make_move(
-    election.next_move(@id, @preferred(), @hears_majority(), @tally.heartbeats, @commitments)
-  )
+  preferred = @preferred()
+  @make_move(election.next_move(@id, preferred, @hears_majority(), @tally.heartbeats, @commitments))
   is_cut_off = @settings.reports_cut_off() and @is_half_overdue()
   @publish(Heartbeat { ..@own(), sequence: @own().sequence + 1, is_cut_off })
+
+  // Neither the move nor the new heartbeat has changed a count. This keeps the search short.
+  prove @preferred() == preferred
   @tally.heartbeats
 }
 

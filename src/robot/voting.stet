@@ -4,6 +4,8 @@ part of robot
 fn Robot.make_move(edit self, move: Move) {
   proved require is_allowed(self, move)
 
+  claim @tally.counts == old @tally.counts
+
   if move is :wait { return }
 
   var own = copy @own()
