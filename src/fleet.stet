@@ -4,6 +4,7 @@
 part proofs/fleet
 
 import ./heartbeat { Candidacy, Heartbeat, Packet, RobotId, term_of }
+import ./never_going_back { backers_refuse, has_ruled, is_shut_out }
 import ./robot { Robot, Settings, accusations_allowed, accused_on_hearing, accused_the_late, backs }
 
 pub type PacketId = Size
@@ -18,8 +19,16 @@ pub type Fleet {
   // The highest term whose plan each name has ever followed, by id.
   highest_followed: ProofOnly<List<Int>>,
 }
+  // The fleet's shape.
   claim @votes_cast.size == @robots.size and @highest_followed.size == @robots.size
   claim every id, robot in @robots { robot.id == id and robot.watches.size == @robots.size }
+
+  // Nothing is made up: whatever a robot knows or a packet carries, its author really said.
+  claim every robot in @robots { is_genuine(robot.tally.heartbeats, @robots, @wins) }
+  claim every _, packet in @packets { is_genuine(packet, @robots, @wins) }
+
+  // One vote and one winner in a term.
+  //
   // No robot votes for two candidates in one term, even across a restart.
   claim every id, votes in @votes_cast { is_one_per_term(votes, @robots[id].own().vote) }
   claim every id, votes in @votes_cast {
@@ -32,6 +41,9 @@ pub type Fleet {
   claim every win in @wins {
     win.candidate < @robots.size and backs(@robots[win.candidate], win)
   }
+
+  // Never going back. The steps are those of the outline in never_going_back.stet.
+  //
   // A name never takes up a plan in a lower term than one that it has followed, even across a swap.
   claim every id, robot in @robots {
     if robot.own().plan is some(plan) { plan.term == @highest_followed[id] }
@@ -40,20 +52,18 @@ pub type Fleet {
     @robots.size == old @robots.size
       and every id, term in old @highest_followed { @highest_followed[id] >= term }
   }
-  // A name's floor is at or above each term that it has followed.
+  // Step 1: a name's floor is at or above each term that it has followed.
   claim every id, robot in @robots { robot.commitments.floor >= @highest_followed[id] }
-  // A plan that's issued after one of a higher term can never be followed by a majority.
+  // Step 2: a plan that's issued after one of a higher term can never be followed by a majority.
   claim every later, win in @wins {
     every earlier in 0..later { @wins[earlier].term <= win.term or is_shut_out(@robots, win) }
   }
+  // Step 4: once a plan has ruled, nothing undoes that, since no floor falls and no win is lost.
   claim every method {
     every plan: Candidacy {
       if has_ruled(old self, plan) { has_ruled(self, plan) }
     }
   }
-  // Whatever a robot knows or a packet carries, its author really said.
-  claim every robot in @robots { is_genuine(robot.tally.heartbeats, @robots, @wins) }
-  claim every _, packet in @packets { is_genuine(packet, @robots, @wins) }
 
 spec fn is_one_per_term(votes: [Candidacy], latest: Candidacy?) -> Bool {
   every vote in votes {
@@ -69,28 +79,6 @@ spec fn with_plan_of(highest_followed: [Int], robot: Robot) -> [Int] {
 
 spec fn has_majority(robots: [Robot], bid: Candidacy) -> Bool {
   2 * robots.count(voter => backs(voter, bid)) > robots.size
-}
-
-// A majority doesn't follow this plan, and their floors will always keep them from it.
-spec fn is_shut_out(robots: [Robot], plan: Candidacy) -> Bool {
-  2 * robots.count(robot => refuses(robot, plan)) > robots.size
-}
-
-spec fn refuses(robot: Robot, plan: Candidacy) -> Bool {
-  robot.commitments.floor > plan.term and robot.own().plan != plan
-}
-
-// What stays true for good once a majority has followed a plan: no higher term was won before it,
-// and every plan of a lower term is shut out.
-pub spec fn has_ruled(fleet: Fleet, plan: Candidacy) -> Bool {
-  is_won_in_order(fleet.wins, plan)
-    and every older: Candidacy { older.term >= plan.term or is_shut_out(fleet.robots, older) }
-}
-
-spec fn is_won_in_order(wins: [Candidacy], plan: Candidacy) -> Bool {
-  any issued, win in wins {
-    win == plan and every earlier in 0..issued { wins[earlier].term <= plan.term }
-  }
 }
 
 spec fn is_genuine(heartbeats: [Frozen<Heartbeat>], robots: [Robot], wins: [Candidacy]) -> Bool {
@@ -171,8 +159,9 @@ pub fn Fleet.discard(edit self, packet: PacketId) {
   _ = @packets.swap_remove(packet)
 }
 
-// Has a robot that's about to crash, restart or be replaced count the deadlines that have passed.
-pub fn Fleet.stop(edit self, id: RobotId, now: Duration) {
+// Has a robot count the deadlines that have passed, as it must before it crashes, restarts or is
+// replaced.
+pub fn Fleet.accuse_the_late(edit self, id: RobotId, now: Duration) {
   require id < @robots.size
 
   claim only_changed(old @robots, @robots, id)
@@ -238,12 +227,9 @@ pub spec fn only_changed(before: [Robot], after: [Robot], id: Int) -> Bool {
     and every other, robot in before { other == id or after[other] == robot }
 }
 
-pub spec fn is_issued_before(wins: [Candidacy], first: Candidacy, second: Candidacy) -> Bool {
-  any later in 0..wins.size {
-    any earlier in 0..later { wins[earlier] == first and wins[later] == second }
-  }
-}
+// The rules that users rely on, which follow from the claims on Fleet.
 
+// At most one robot wins a majority in any numbered term.
 pub proof fn one_winner_in_a_term(fleet: Fleet, first: Candidacy, second: Candidacy) {
   require fleet.wins.has(first), fleet.wins.has(second), first.term == second.term
 
@@ -253,35 +239,12 @@ pub proof fn one_winner_in_a_term(fleet: Fleet, first: Candidacy, second: Candid
   counts_overlap(fleet.robots, voter => backs(voter, first), voter => backs(voter, second))
 }
 
+// A robot only follows a plan that was issued with the votes of a majority.
 pub proof fn plans_have_a_majority(fleet: Fleet, id: RobotId) {
   require id < fleet.robots.size
 
   claim if fleet.robots[id].own().plan is some(plan) {
     fleet.wins.has(plan) and has_majority(fleet.robots, plan)
-  }
-}
-
-// A plan that a majority follows is in no lower term than any that has ruled before it.
-pub proof fn a_majority_rules(fleet: Fleet, plan: Candidacy) {
-  require 2 * fleet.robots.count(robot => robot.own().plan == plan) > fleet.robots.size
-
-  claim has_ruled(fleet, plan)
-  claim every earlier: Candidacy {
-    if has_ruled(fleet, earlier) { earlier.term <= plan.term }
-  }
-
-  counts_overlap(fleet.robots, robot => robot.own().plan == plan, robot => refuses(robot, plan))
-  prove not is_shut_out(fleet.robots, plan)
-}
-
-// Whatever was issued before a plan that has ruled is in a lower term.
-pub proof fn rulers_are_issued_in_order(fleet: Fleet) {
-  claim every first: Candidacy {
-    every second: Candidacy {
-      if has_ruled(fleet, second) and is_issued_before(fleet.wins, first, second) {
-        first.term < second.term
-      }
-    }
   }
 }
 

@@ -1,8 +1,7 @@
 // What the charts need to know about a run.
-part proofs/history
-
-import ./fleet { Fleet, a_majority_rules, has_ruled }
-import ./heartbeat { Candidacy, RobotId, term_of }
+import ./fleet { Fleet }
+import ./heartbeat { Candidacy, RobotId }
+import ./never_going_back { a_stable_plan_rules, has_real_plans, ruled_in_term_order }
 import ./robot { Robot }
 import ./stability { Stance, is_stable }
 import ./timeline { Span, Timeline, changed_at }
@@ -40,22 +39,6 @@ pub spec fn is_stance_of(stance: Stance?, robot: Robot, is_running: Bool) -> Boo
   }
 }
 
-// Each stable plan so far has ruled this fleet, and their terms never fall.
-pub spec fn is_in_order(leadership: [Span<Candidacy?>], fleet: Fleet) -> Bool {
-  every later, span in leadership {
-    if span.value is some(plan) {
-      has_ruled(fleet, plan)
-        and every earlier in 0..later { term_of(leadership[earlier].value) <= plan.term }
-    }
-  }
-}
-
-spec fn has_real_plans(stances: [Stance?], robots: [Robot]) -> Bool {
-  stances.size == robots.size and every id, stance in stances {
-    if stance is some(held) { held.plan == robots[id].own().plan }
-  }
-}
-
 pub fn History.new(fleet_size: Size, duration: Duration) -> History {
   History {
     duration,
@@ -77,8 +60,10 @@ pub fn History.observe(edit self, fleet: Fleet, id: RobotId, is_running: Bool, n
     @preferences[other] == before or changed_at(before, @preferences[other], now)
   }
 
-  claim if is_in_order(old @leadership.spans, fleet) and has_real_plans(@stances, fleet.robots) {
-    is_in_order(@leadership.spans, fleet)
+  // This is step 5 in never_going_back.stet.
+  claim if ruled_in_term_order(old @leadership.spans, fleet)
+      and has_real_plans(@stances, fleet.robots) {
+    ruled_in_term_order(@leadership.spans, fleet)
   }
 
   for candidacy in fleet.wins[@wins.size..] { @wins.push(Win { at: now, candidacy }) }

@@ -1,12 +1,12 @@
 // Runs a scenario in simulated time. The same scenario and seed always give the same run.
 import random
-import ./fleet { Fleet, PacketId, is_issued_before, made_against, rulers_are_issued_in_order }
-import ./heartbeat { Candidacy, Heartbeat, RobotId }
-import ./history { History, is_in_order, is_stance_of }
+import ./fleet { Fleet, PacketId, made_against }
+import ./heartbeat { Heartbeat, RobotId }
+import ./history { History, is_stance_of }
 import ./network { Network }
+import ./never_going_back { earlier_wins_are_lower, never_goes_back, ruled_in_term_order }
 import ./robot { accusations_allowed, is_fresh, knows_the_same_of_others }
 import ./scenario { Change, Scenario }
-import ./timeline { Span }
 
 pub data Outcome { fleet: Fleet, history: History }
 
@@ -34,20 +34,11 @@ type Simulation {
   claim every id, robot in @fleet.robots {
     is_stance_of(@history.stances[id], robot, @is_running[id])
   }
-  claim is_in_order(@history.leadership.spans, @fleet)
-
-// No stable period has a lower term, or a plan that was issued earlier, than one before it.
-spec fn never_goes_back(leadership: [Span<Candidacy?>], wins: [Candidacy]) -> Bool {
-  every later in 0..leadership.size {
-    every earlier in 0..later {
-      if leadership[earlier].value is some(given_up) and leadership[later].value is some(plan) {
-        plan.term >= given_up.term and not is_issued_before(wins, plan, given_up)
-      }
-    }
-  }
-}
+  // This is step 5 in never_going_back.stet.
+  claim ruled_in_term_order(@history.leadership.spans, @fleet)
 
 pub fn run(scenario: Scenario) -> Outcome {
+  // No stable period has a lower term, or a plan that was issued earlier, than one before it.
   claim never_goes_back(result.history.leadership.spans, result.fleet.wins)
 
   var simulation = Simulation.new(scenario)
@@ -57,7 +48,7 @@ pub fn run(scenario: Scenario) -> Outcome {
   }
 
   simulation.history.sample(simulation.fleet, scenario.duration)
-  proof rulers_are_issued_in_order(simulation.fleet)
+  proof earlier_wins_are_lower(simulation.fleet)
   Outcome { fleet: simulation.fleet, history: simulation.history }
 }
 
@@ -66,7 +57,7 @@ fn Simulation.new(scenario: Scenario) -> Simulation {
   fleet = Fleet.new(size, scenario.settings)
   var history = History.new(size, scenario.duration)
   for id in 0..size {
-    invariant history.stances.size == size and is_in_order(history.leadership.spans, fleet)
+    invariant history.stances.size == size and ruled_in_term_order(history.leadership.spans, fleet)
     invariant every unseen in id..size { history.stances[unseen] is none }
     invariant every seen in 0..id {
       is_stance_of(history.stances[seen], fleet.robots[seen], true)
@@ -156,12 +147,12 @@ fn Simulation.apply(edit self, change: Change, now: Duration) {
     :link(routes, quality) => for route in routes { @network.set(route, quality) }
     :cut(routes) => for route in routes { @network.set(route, none) }
     :crash(id) => {
-      if @is_running[id] { @fleet.stop(id, now) }
+      if @is_running[id] { @fleet.accuse_the_late(id, now) }
       @is_running[id] = false
       @history.observe(@fleet, id, @is_running[id], now)
     }
     :restart(id) | :replace(id) => {
-      if @is_running[id] { @fleet.stop(id, now) }
+      if @is_running[id] { @fleet.accuse_the_late(id, now) }
       @is_running[id] = true
       if change is :replace(_) { @fleet.replace(id, now) } else { @fleet.restart(id, now) }
       @history.observe(@fleet, id, @is_running[id], now)

@@ -18,12 +18,3 @@ proof fn majority_lasts(before: [Robot], after: [Robot], bid: Candidacy) {
 
   if before.size > 0 { majority_lasts(before[1..], after[1..], bid) }
 }
-
-proof fn backers_refuse(before: [Robot], after: [Robot], win: Candidacy, plan: Candidacy) {
-  require before.size == after.size
-  require every id, voter in before { not backs(voter, win) or refuses(after[id], plan) }
-
-  claim before.count(voter => backs(voter, win)) <= after.count(robot => refuses(robot, plan))
-
-  if before.size > 0 { backers_refuse(before[1..], after[1..], win, plan) }
-}
