@@ -66,43 +66,52 @@ pub fn History.observe(edit self, fleet: Fleet, id: RobotId, is_running: Bool, n
     ruled_in_term_order(@leadership.spans, fleet)
   }
 
-  for candidacy in fleet.wins[@wins.size..] { @wins.push(Win { at: now, candidacy }) }
+  @record_wins(fleet, now)
+  stance = stance_of(fleet.robots[id], is_running)
+  is_new_stance = stance != @stances[id]
+  if is_new_stance { @record_stance(id, stance, now) }
+  if is_new_stance or @could_change_touch(fleet, id) { @record_touch(fleet, now) }
+  if @leadership.latest().value is some(plan) {
+    proof a_stable_plan_rules(@stances, fleet, plan)
+  }
+}
 
-  robot = fleet.robots[id]
-  stance: Stance? = if is_running {
+fn stance_of(robot: Robot, is_running: Bool) -> Stance? {
+  if is_running {
     Stance { preferred: robot.preferred(), plan: robot.own().plan }
   } else {
     none
   }
+}
 
-  if stance == @stances[id] {
-    if @could_change_contact(fleet, id) { @record_contact(fleet, now) }
-    return
-  }
+fn History.record_wins(edit self, fleet: Fleet, now: Duration) {
+  for candidacy in fleet.wins[@wins.size..] { @wins.push(Win { at: now, candidacy }) }
+}
 
+// The preferences and the stable plan follow from the stances, so they only change here.
+fn History.record_stance(edit self, id: RobotId, stance: Stance?, now: Duration) {
   @stances[id] = stance
   @preferences[id].set(now, stance?.preferred)
   @leadership.set(now, stability.stable_plan(@stances))
-  if @leadership.latest().value is some(plan) {
-    proof a_stable_plan_rules(@stances, fleet, plan)
-  }
-
-  @record_contact(fleet, now)
 }
 
-// A follower's step only changes its own contact with the leader. So it can't lose the leader its
-// majority if it's in touch, or bring one back if it isn't. Counting after every packet would slow
-// a large run by 70%.
-fn History.could_change_contact(self, fleet: Fleet, id: RobotId) -> Bool {
-  leader = @leadership.latest().value?.candidate else return false
-  id == leader
-    or stability.is_in_touch(fleet.robots, @stances, leader, id) == @out_of_touch.latest().value
-}
-
-fn History.record_contact(edit self, fleet: Fleet, now: Duration) {
+fn History.record_touch(edit self, fleet: Fleet, now: Duration) {
   is_out_of_touch = @leadership.latest().value is some(plan)
     and stability.is_out_of_touch(fleet.robots, @stances, plan.candidate)
   @out_of_touch.set(now, is_out_of_touch)
+}
+
+// Whether a step that left this robot's stance alone could have put the leader in or out of touch.
+// This is only for speed, since counting after every packet would slow a large run by 70%.
+fn History.could_change_touch(self, fleet: Fleet, id: RobotId) -> Bool {
+  leader = @leadership.latest().value?.candidate else return false
+  if id == leader { return true }
+
+  // A follower's step only changes whether that one follower is in touch. So it has to be in touch
+  // to give the leader back its majority, and out of touch to take it away.
+  is_follower_in_touch = stability.is_in_touch(fleet.robots, @stances, leader, id)
+  was_leader_out_of_touch = @out_of_touch.latest().value
+  if was_leader_out_of_touch { is_follower_in_touch } else { not is_follower_in_touch }
 }
 
 // Takes the samples that are due by `now`. It's called before anything happens at that time.
