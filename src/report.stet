@@ -1,7 +1,6 @@
 // The results of a run, as text.
 import unicode
-import ./election
-import ./heartbeat { RobotId, term_of }
+import ./ending
 import ./scenario { Scenario }
 import ./simulation { Outcome }
 import ./text_chart
@@ -104,44 +103,5 @@ pub fn verdict(scenario: Scenario, outcome: Outcome) -> Text {
   gap = outcome.history.longest_gap()
   longest =
     "The longest time with no stable leader was {clock(gap.length())}, from {clock(gap.from)}."
-  "{share}\n{warning}{longest}\n{ending(scenario, outcome)}\n"
-}
-
-fn ending(scenario: Scenario, outcome: Outcome) -> Text {
-  if outcome.history.leadership.latest().value is some(plan) {
-    return "At the end, {scenario.names[plan.candidate]} leads in term {plan.term}."
-  }
-
-  id = favorite(outcome) else return "At the end, no running majority prefers the same robot."
-  start = "At the end, a majority prefers {scenario.names[id]}"
-  stances = outcome.history.stances
-  own = stances[id] else return "{start}, which is down."
-  followers = stances.filter(stance => stance?.preferred == id and stance?.plan?.candidate == id)
-  newest_followed = followers.map(stance => term_of(stance?.plan)).max() else 0
-  robot = outcome.fleet.robots[id]
-  if own.preferred != id {
-    "{start}, which itself prefers {scenario.names[own.preferred]}."
-  } else if not robot.hears_majority() {
-    "{start}, which hears too few robots to collect their votes."
-  } else if not election.is_majority(followers.size, stances.size) {
-    "{start}, but isn't yet following a plan from it."
-  } else if newest_followed <= term_of(own.plan) {
-    "{start}, but some still follow an old plan from it."
-  } else if robot.tally.heartbeats.any(heard => term_of(heard.plan) == newest_followed) {
-    "{start}, a spare that has refused an old plan under its name."
-  } else {
-    "{start}, a spare that hasn't yet heard of the latest plan under its name."
-  }
-}
-
-// The robot that a majority of the fleet prefers at the end.
-fn favorite(outcome: Outcome) -> RobotId? {
-  stances = outcome.history.stances
-  for id in 0..stances.size {
-    if election.is_majority(stances.count(stance => stance?.preferred == id), stances.size) {
-      return id
-    }
-  }
-
-  none
+  "{share}\n{warning}{longest}\n{ending.last_line(scenario.names, outcome)}\n"
 }
