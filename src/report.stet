@@ -5,6 +5,7 @@ import ./scenario { Scenario }
 import ./simulation { Outcome }
 import ./text_chart
 import ./clock_time { clock }
+import ./heartbeat { RobotId }
 
 pub fn render(scenario: Scenario, outcome: Outcome) -> Text {
   [
@@ -48,32 +49,41 @@ fn stable_periods(scenario: Scenario, outcome: Outcome) -> Text {
   section("Stable periods", titles, [:right, :left, :right, :right, :right], rows)
 }
 
+// The columns of the table of robots, in order. Each one's name is its title.
+table Column  | alignment: unicode.Align {
+  robot       | :left
+  accusations | :right
+  excused     | :right
+  restarts    | :right
+  hears       | :right
+  prefers     | :left
+  follows     | :left
+}
+
 fn robots(scenario: Scenario, outcome: Outcome) -> Text {
   has_margin = scenario.settings.margin is not none
-  var rows = List<List<Text>>()
-  for id, robot in outcome.fleet.robots {
-    var row: List<Text> = [scenario.names[id], "{outcome.fleet.accusations_against(id)}"]
-    if has_margin { row.push("{outcome.fleet.excused_against(id)}") }
-    row.push("{robot.own().restarts}")
-    if outcome.history.stances[id] is some(stance) {
-      row.push("{robot.robots_heard()}")
-      row.push(scenario.names[stance.preferred])
-      row.push(if stance.plan is some(plan) { "term {plan.term}" } else { "no plan" })
-    } else {
-      row.append(["-", "(down)", "-"])
-    }
+  columns = Column.all.filter(column => column != :excused or has_margin)
+  titles: List<Text> = columns.map(column => copy column.name)
+  rows = List.filled_by(scenario.names.size, id => {
+    columns.map(column => cell(column, id, scenario.names, outcome))
+  })
 
-    rows.push(row)
+  section("At the end", titles, columns.map(column => column.alignment), rows)
+}
+
+fn cell(column: Column, id: RobotId, names: [Text], outcome: Outcome) -> Text {
+  robot = outcome.fleet.robots[id]
+  stance = outcome.history.stances[id]
+  match column {
+    :robot => names[id]
+    :accusations => "{outcome.fleet.accusations_against(id)}"
+    :excused => "{outcome.fleet.excused_against(id)}"
+    :restarts => "{robot.own().restarts}"
+    :hears => if stance is none { "-" } else { "{robot.robots_heard()}" }
+    :prefers => if stance is some(held) { names[held.preferred] } else { "(down)" }
+    :follows if stance is none => "-"
+    :follows => if stance?.plan is some(plan) { "term {plan.term}" } else { "no plan" }
   }
-
-  var titles: List<Text> = ["robot", "accusations", "restarts", "hears", "prefers", "follows"]
-  var alignments: List<unicode.Align> = [:left, :right, :right, :right, :left, :left]
-  if has_margin {
-    titles.insert(2, "excused")
-    alignments.insert(2, :right)
-  }
-
-  section("At the end", titles, alignments, rows)
 }
 
 fn section(
