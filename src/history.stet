@@ -20,6 +20,7 @@ pub type History {
   pub readonly out_of_touch: Timeline<Bool>,
   pub readonly wins: List<Win> = [],
   pub readonly samples: List<List<Int>> = [],  // The accusations so far against each robot.
+  next_sample_at: Duration,  // This is kept so that no step of the run has to work it out.
 }
   claim @preferences.size == @stances.size
   // The charts always end with the way that things stand.
@@ -46,6 +47,7 @@ pub fn History.new(fleet_size: Size, duration: Duration) -> History {
     preferences: List.filled(fleet_size, Timeline<RobotId?>.new(duration, none)),
     leadership: Timeline<Candidacy?>.new(duration, none),
     out_of_touch: Timeline<Bool>.new(duration, false),
+    next_sample_at: part_of(duration, 1, sample_count),
   }
 }
 
@@ -69,11 +71,8 @@ pub fn History.observe(edit self, fleet: Fleet, id: RobotId, is_running: Bool, n
   @record_wins(fleet, now)
   stance = stance_of(fleet.robots[id], is_running)
   is_new_stance = stance != @stances[id]
-  if is_new_stance { @record_stance(id, stance, now) }
+  if is_new_stance { @record_stance(fleet, id, stance, now) }
   if is_new_stance or @could_change_touch(fleet, id) { @record_touch(fleet, now) }
-  if @leadership.latest().value is some(plan) {
-    proof a_stable_plan_rules(@stances, fleet, plan)
-  }
 }
 
 fn stance_of(robot: Robot, is_running: Bool) -> Stance? {
@@ -89,10 +88,13 @@ fn History.record_wins(edit self, fleet: Fleet, now: Duration) {
 }
 
 // The preferences and the stable plan follow from the stances, so they only change here.
-fn History.record_stance(edit self, id: RobotId, stance: Stance?, now: Duration) {
+fn History.record_stance(edit self, fleet: Fleet, id: RobotId, stance: Stance?, now: Duration) {
   @stances[id] = stance
   @preferences[id].set(now, stance?.preferred)
   @leadership.set(now, stability.stable_plan(@stances))
+  if @leadership.latest().value is some(plan) {
+    proof a_stable_plan_rules(@stances, fleet, plan)
+  }
 }
 
 fn History.record_touch(edit self, fleet: Fleet, now: Duration) {
@@ -116,9 +118,9 @@ fn History.could_change_touch(self, fleet: Fleet, id: RobotId) -> Bool {
 
 // Takes the samples that are due by `now`. It's called before anything happens at that time.
 pub fn History.sample(edit self, fleet: Fleet, now: Duration) {
-  while @samples.size < sample_count
-      and part_of(@duration, @samples.size + 1, sample_count) <= now {
+  while @next_sample_at <= now and @samples.size < sample_count {
     @samples.push(List.filled_by(fleet.robots.size, id => fleet.accusations_against(id)))
+    @next_sample_at = part_of(@duration, @samples.size + 1, sample_count)
   }
 }
 

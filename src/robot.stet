@@ -130,13 +130,18 @@ pub fn Robot.beat(edit self, now: Duration) -> Packet {
   claim keeps_pledges(old self, self) and pledged_by_voting(old self, self)
 
   @accuse_the_late(now)
-  preferred = @preferred()
-  @make_move(election.next_move(@id, preferred, @hears_majority(), @tally.heartbeats, @commitments))
-  is_cut_off = @settings.reports_cut_off() and @is_half_overdue()
-  @publish(Heartbeat { ..@own(), sequence: @own().sequence + 1, is_cut_off })
+  spec counts = @tally.counts
+  @make_move(
+    election.next_move(@id, @preferred(), @hears_majority(), @tally.heartbeats, @commitments)
+  )
+
+  var own = copy @own()
+  own.sequence += 1
+  own.is_cut_off = @settings.reports_cut_off() and @is_half_overdue()
+  @publish(own)
 
   // Neither the move nor the new heartbeat has changed a count. This keeps the search short.
-  prove @preferred() == preferred
+  prove @tally.counts == counts
   @tally.heartbeats
 }
 

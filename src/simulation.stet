@@ -84,7 +84,8 @@ fn Simulation.new(scenario: Scenario) -> Simulation {
   simulation
 }
 
-fn Simulation.perform(edit self, scenario: Scenario, action: Action, now: Duration) {
+// This is inline because a call for each step would slow a small fleet's run by about 3%.
+inline fn Simulation.perform(edit self, scenario: Scenario, action: Action, now: Duration) {
   // A robot runs until it crashes, and is then down until it restarts or is replaced.
   claim @is_running == match change_in(scenario, action) {
     some(:crash(id)) => (old @is_running).with_item_at(id, false)

@@ -6,7 +6,7 @@ fn Robot.make_move(edit self, move: Move) {
 
   claim @tally.counts == old @tally.counts
 
-  if move is :wait { return }
+  if move is :wait { return }  // Most steps wait, and this saves copying the heartbeat.
 
   var own = copy @own()
   match move {
