@@ -155,3 +155,11 @@ test "each margin in the README's long mission replaces the leader in the time t
     expect report.ends_with("was {gap}, from 10:00:00.\nAt the end, bo leads in term 2.\n")
   }
 }
+
+const readme: Str = embed "../README.md"
+const ring: Str = embed "../examples/ring.txt"
+
+test "the README's first run shows its scenario, and the whole of that one's report" {
+  expect readme.contains("```\n{ring}```")
+  expect readme.contains("```\n{report_for(ring)}```")
+}
