@@ -70,10 +70,10 @@ bo, and have a new leader 13.5 seconds after the crash.
   the others then follow.
 - **Stable periods** lists the times when leadership was *stable*. That means that a plan's leader,
   and a majority of the whole fleet that includes it, are running, prefer it and follow that plan.
-- **At the end** has a row for each robot. `accusations` counts all that were really made against
-  it, which may be more than any robot knows of. `hears` is how many robots it's hearing on time,
-  directly or by relay, counting itself. `prefers` is its choice of leader, and `follows` is the
-  term of its plan.
+- **At the end** has a row for each robot. Like the charts, `accusations` counts all that were
+  really made against it, which may be more than any robot knows of. `hears` is how many robots it's
+  hearing on time, directly or by relay, counting itself. `prefers` is its choice of leader, and
+  `follows` is the term of its plan.
 - **The last lines** sum up the run, and say who leads at the end, or else why nobody does.
 
 You can also choose another seed, draw the charts as a picture, or pipe a scenario in:
