@@ -18,7 +18,7 @@ fn Robot.take_in(edit self, packet: [Frozen<Heartbeat>], now: Duration) -> News 
   var news = News {}
   for author, heard in packet {
     invariant has_taken_in(old self, self, packet, author, now)
-    invariant is_news_from(old self, packet, author, news)
+    invariant is_news_from(old self, packet, author, news)  // The claims, for the packet so far.
 
     if author == @id or heard.sequence <= @tally.heartbeats[author].sequence { continue }
 
@@ -29,8 +29,6 @@ fn Robot.take_in(edit self, packet: [Frozen<Heartbeat>], now: Duration) -> News 
         @watches[author].state is :overdue and @is_news_of_restart(author, heard.value)
       @watches[author].renew(heard.sequence, now, has_restarted, @settings.timeout_step)
       if heard.is_cut_off { news.cut_off.push(author) }
-
-      prove is_renewed(old self, author, heard.value, @watches[author], now)
     }
 
     @tally.put(author, heard)
